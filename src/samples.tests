@@ -1,0 +1,22 @@
+// Helpers that the tests share.
+import ./timeline { Minute, Span }
+
+// A time on the 24-hour clock, so 130 is 01:30. Hours go on past 24, and -100 is 23:00 the day
+// before.
+pub fn at(clock: Int) -> Minute { clock / 100 * 60 + clock % 100 }
+
+pub fn between(from: Int, to: Int) -> Span { Span { from: at(from), to: at(to) } }
+
+pub type Start = Int where 0 <= it < 80
+pub type Length = Int where 1 <= it <= 12
+
+// A span in a world that's small enough for generated ones to overlap and touch.
+pub data Sketch { start: Start, length: Length }
+
+pub fn spans_of(sketches: [Sketch]) -> List<Span> {
+  sketches.map(sketch => Span { from: sketch.start, to: sketch.start + sketch.length })
+}
+
+pub fn is_in(spans: [Span], minute: Minute) -> Bool {
+  spans.any(span => span.from <= minute and minute < span.to)
+}

@@ -1,0 +1,128 @@
+// Stretches of time, and sets of minutes that are made of them.
+
+// Whole minutes since 1970-01-01 00:00 UTC, so that a clock change can't stretch or shrink a night.
+pub type Minute = Int
+
+// The minutes from `from` up to, but not including, `to`.
+pub data Span { from: Minute, to: Minute } where from < to
+
+pub fn Span.has(self, minute: Minute) -> Bool { @from <= minute < @to }
+
+pub fn Span.minutes(self) -> Int { @to - @from }
+
+pub spec fn covers(spans: [Span], minute: Int) -> Bool {
+  any span in spans { span.from <= minute < span.to }
+}
+
+// The spans are in order, and no two overlap or touch.
+spec fn are_apart(spans: [Span]) -> Bool {
+  every j in 0..spans.size {
+    every i in 0..j { spans[i].to < spans[j].from }
+  }
+}
+
+// A set of minutes. Each of its spans is a whole unbroken run.
+pub type Timeline { pub readonly spans: List<Span> }
+  claim are_apart(@spans)
+
+pub spec fn Timeline.holds(self, minute: Int) -> Bool { covers(@spans, minute) }
+
+// The spans may overlap, and be in any order.
+pub fn Timeline.of(spans: [Span]) -> Timeline {
+  claim every minute: Minute { result.holds(minute) == covers(spans, minute) }
+
+  sorted = spans.sorted_by(span => span.from)
+  var runs = List<Span>()
+  for at, span in sorted {
+    invariant are_apart(runs)
+    invariant every run in runs {
+      every later in sorted[at..] { run.from <= later.from }
+    }
+
+    invariant every minute: Minute { covers(runs, minute) == covers(sorted[..at], minute) }
+
+    if runs.last() is some(last) and span.from <= last.to {
+      runs[runs.size - 1] = Span { from: last.from, to: max(last.to, span.to) }
+    } else {
+      runs.push(span)
+    }
+  }
+
+  Timeline { spans: runs }
+}
+
+pub fn Timeline.plus(self, other: Timeline) -> Timeline {
+  claim every minute: Minute {
+    result.holds(minute) == (@holds(minute) or other.holds(minute))
+  }
+
+  Timeline.of(@spans + other.spans)
+}
+
+pub fn Timeline.minus(self, other: Timeline) -> Timeline {
+  claim every minute: Minute {
+    result.holds(minute) == (@holds(minute) and not other.holds(minute))
+  }
+
+  all_time = Span { from: Int.min_value(), to: Int.max_value() }
+  @gaps(all_time).plus(other).gaps(all_time)
+}
+
+pub fn Timeline.shared_with(self, other: Timeline) -> Timeline {
+  claim every minute: Minute {
+    result.holds(minute) == (@holds(minute) and other.holds(minute))
+  }
+
+  @minus(@minus(other))
+}
+
+// The minutes of `window` that aren't in this set.
+pub fn Timeline.gaps(self, window: Span) -> Timeline {
+  claim every minute: Minute {
+    result.holds(minute) == (window.has(minute) and not @holds(minute))
+  }
+
+  var gaps = List<Span>(), from = window.from
+  runs = @overlapping(window)
+  for at, run in runs {
+    invariant from == if at == 0 { window.from } else { runs[at - 1].to }
+    invariant every minute: Minute {
+      covers(gaps, minute) == (window.has(minute) and minute < from and not covers(runs, minute))
+    }
+
+    if from < run.from { gaps.push(Span { from, to: run.from }) }
+    from = run.to
+  }
+
+  if from < window.to { gaps.push(Span { from, to: window.to }) }
+  Timeline.of(gaps)
+}
+
+// The runs that share a minute with `window`, uncut.
+pub fn Timeline.overlapping(self, window: Span) -> [Span] {
+  claim are_apart(result)
+  claim every run in result { window.from < run.to and run.from < window.to }
+  claim every minute: Minute {
+    if window.has(minute) { covers(result, minute) == @holds(minute) }
+  }
+
+  first = @spans.partition_point(run => run.to <= window.from)
+  end = @spans.partition_point(run => run.from < window.to)
+  @spans[first..end]
+}
+
+// The unbroken run that this minute is in.
+pub fn Timeline.run_at(self, minute: Minute) -> Span? {
+  claim (result is not none) == @holds(minute)
+
+  run = try @spans.get(@spans.partition_point(each => each.to <= minute))
+  if run.has(minute) { run } else { none }
+}
+
+pub fn Timeline.has(self, minute: Minute) -> Bool {
+  claim result == @holds(minute)
+
+  @run_at(minute) is not none
+}
+
+pub fn Timeline.minutes(self) -> Int { @spans.sum(span => span.minutes()) }
