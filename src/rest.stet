@@ -1,0 +1,153 @@
+// Decides whether a nurse got enough unbroken rest, and what's owed if not.
+import ./timeline { Minute, Span, Timeline }
+
+pub type Minutes = Int where it >= 0
+
+pub data Rules {
+  // The unbroken rest that a nurse needs before a working day.
+  minutes: Minutes,
+  // That rest only counts within this long before the day begins.
+  window_minutes: Minutes,
+  // Shifts that are no further apart than this, as around lunch, are one working day.
+  break_minutes: Minutes = 0,
+  // If this is false, phone advice neither breaks rest nor earns the higher rate.
+  phone_is_work: Bool = true,
+}
+  where minutes >= 1, "minutes must be at least 1",
+    window_minutes >= minutes, "window_minutes can't be less than minutes",
+    break_minutes < minutes, "break_minutes must be less than minutes"
+
+pub type Verdict =
+  | rested
+  // Nobody called, but the roster itself leaves too little time since the last shift.
+  | short_turnaround
+  // The nurse can't be expected back before this time.
+  | protected_until(Minute)
+
+// How a nurse comes to one working day.
+pub data Morning { shift_starts: Minute, longest_rest: Minutes, verdict: Verdict }
+
+pub data Recovery {
+  // The rest that's owed after each release. Work that interrupts it is still inside it.
+  required: Timeline,
+  // Work that was done before the rest was complete, up to the release.
+  unrested: Timeline,
+}
+
+// The minutes in which the nurse isn't expected at work for ordinary pay.
+pub fn Recovery.protected(self) -> Timeline { @required.plus(@unrested) }
+
+// The time before a working day in which rest counts. The day begins where the span ends.
+data Night { span: Span, longest_rest: Minutes }
+
+fn nights(rules: Rules, shifts: Timeline, work: Timeline) -> List<Night> {
+  var found = List<Night>()
+  for index, shift in shifts.spans {
+    var from = shift.from - rules.window_minutes
+    if index > 0 {
+      last_shift_ended = shifts.spans[index - 1].to
+      if shift.from - last_shift_ended <= rules.break_minutes { continue }
+      from = max(from, last_shift_ended)
+    }
+
+    span = Span { from, to: shift.from }
+    rests = work.gaps(span).spans.map(gap => gap.minutes())
+    found.push(Night { span, longest_rest: rests.max() else 0 })
+  }
+
+  found
+}
+
+// In a night without enough rest, work in these minutes leaves no time to make it up before the
+// day.
+fn too_late_to_recover(rules: Rules, shifts: Timeline, work: Timeline) -> Timeline {
+  short_nights = nights(rules, shifts, work).filter(night => night.longest_rest < rules.minutes)
+  Timeline.of(short_nights.map(night => Span {
+    from: max(night.span.from, night.span.to - rules.minutes),
+    to: night.span.to,
+  }))
+}
+
+// `work` is all the work that breaks rest, apart from the shifts. The nurse is released at the end
+// of each of its runs.
+pub fn recover(rules: Rules, shifts: Timeline, work: Timeline) -> Recovery {
+  // Work that meets required rest is unrested for every minute until the release.
+  claim every run in work.spans {
+    every minute: Minute {
+      if run.has(minute) and result.required.holds(minute) {
+        every worked in run.from..run.to { result.unrested.holds(worked) }
+      }
+    }
+  }
+
+  // After unrested work, the whole rest is owed again from the release.
+  claim every run in work.spans {
+    if result.unrested.holds(run.to - 1) {
+      every minute: Minute {
+        if run.to <= minute < run.to + rules.minutes { result.required.holds(minute) }
+      }
+    }
+  }
+
+  // Only minutes that were worked are unrested.
+  claim every minute: Minute {
+    if result.unrested.holds(minute) { work.holds(minute) }
+  }
+
+  too_late = too_late_to_recover(rules, shifts, work)
+  var required = List<Span>(), unrested = List<Span>()
+  for at, run in work.spans {
+    invariant every rest in required {
+      rest.to == rest.from + rules.minutes and at > 0 and rest.from <= work.spans[at - 1].to
+    }
+
+    invariant every rest in required { rest.to <= required[required.size - 1].to }
+    invariant every span in unrested {
+      any done in work.spans[..at] { done.from <= span.from and span.to == done.to }
+    }
+
+    invariant every span in unrested {
+      any rest in required { rest.from == span.to }
+    }
+
+    invariant every done in work.spans[..at] {
+      every rest in required {
+        if rest.from < done.to and done.from < rest.to { unrested.has(done) }
+      }
+    }
+
+    if required.last() is some(rest) and run.from < rest.to {
+      unrested.push(run)
+    } else if too_late.overlapping(run).first() is some(night) {
+      // Work that goes on into the day is unrested from the start of the shift.
+      if night.to < run.to { unrested.push(Span { from: night.to, to: run.to }) }
+    } else {
+      continue
+    }
+
+    required.push(Span { from: run.to, to: run.to + rules.minutes })
+  }
+
+  Recovery { required: Timeline.of(required), unrested: Timeline.of(unrested) }
+}
+
+pub fn mornings(
+  rules: Rules,
+  shifts: Timeline,
+  work: Timeline,
+  recovery: Recovery,
+) -> List<Morning> {
+  protected = recovery.protected()
+  nights(rules, shifts, work).map(night => {
+    shift_starts = night.span.to
+    verdict: Verdict = if protected.run_at(shift_starts) is some(run) {
+      :protected_until(run.to)
+    } else if night.longest_rest >= rules.minutes {
+      :rested
+    } else {
+      :short_turnaround
+    }
+
+    Morning { shift_starts, longest_rest: night.longest_rest, verdict }
+  })
+}
