@@ -1,7 +1,5 @@
 // Decides whether a nurse got enough unbroken rest, and what's owed if not.
-import ./timeline { Minute, Span, Timeline }
-
-pub type Minutes = Int where it >= 0
+import ./timeline { Minute, Minutes, Span, Timeline }
 
 pub data Rules {
   // The unbroken rest that a nurse needs before a working day.

@@ -3,6 +3,9 @@
 // Whole minutes since 1970-01-01 00:00 UTC, so that a clock change can't stretch or shrink a night.
 pub type Minute = Int
 
+// A length of time.
+pub type Minutes = Int where it >= 0
+
 // The minutes from `from` up to, but not including, `to`.
 pub data Span { from: Minute, to: Minute } where from < to
 

@@ -1,0 +1,123 @@
+// Groups the calls that fall within one paid minimum.
+import ./timeline { Minute, Minutes, Span, Timeline }
+
+pub table Kind | label: Str {
+  callout      | "callout"
+  phone        | "phone advice"
+}
+
+pub data Call { kind: Kind, span: Span }
+
+// The least that's paid for each kind of call.
+pub data Minimums { callout: Minutes, phone: Minutes }
+
+pub fn Minimums.of(self, kind: Kind) -> Minutes {
+  match kind {
+    :callout => @callout
+    :phone => @phone
+  }
+}
+
+// Calls that share one minimum. The kind and the start are those of the call that opened it.
+pub data Group { kind: Kind, start: Minute, minimum_minutes: Minutes, calls: List<Call> }
+
+// This is none if the nurse was already at work, or if the agreement has no minimum for this kind.
+pub fn Group.minimum(self) -> Span? {
+  if @minimum_minutes == 0 { none } else { Span { from: @start, to: @start + @minimum_minutes } }
+}
+
+// A call that begins before `until` joins the group with this index.
+data Reach { group: Size, until: Minute }
+
+// How far the calls so far reach, for each kind.
+data Reaches { callout: Reach? = none, phone: Reach? = none }
+
+spec fn Reaches.of(self, kind: Kind) -> Reach? {
+  if kind is :callout { @callout } else { @phone }
+}
+
+// Any call joins a callout's group, but a callout never joins a phone call's. If it did, a nurse
+// would lose the larger minimum by giving advice first.
+fn Reaches.group_for(self, call: Call) -> Size? {
+  if @callout is some(reach) and call.span.from < reach.until { return reach.group }
+  if call.kind is :phone and @phone is some(reach) and call.span.from < reach.until {
+    return reach.group
+  }
+
+  none
+}
+
+fn Reaches.extend(edit self, kind: Kind, group: Size, until: Minute) {
+  edit reach = if kind is :callout { @callout } else { @phone }
+  if reach is some(current) and current.until >= until { return }
+  reach = Reach { group, until }
+}
+
+// No callout starts a minimum inside another callout's, and no phone call starts one inside any.
+pub spec fn minimums_are_apart(groups: [Group]) -> Bool {
+  every later in 0..groups.size {
+    every earlier in 0..later {
+      if groups[earlier].kind is :callout or groups[later].kind is :phone {
+        groups[earlier].start + groups[earlier].minimum_minutes <= groups[later].start
+      }
+    }
+  }
+}
+
+// The calls may overlap, and be in any order. One that begins while the nurse is `at_work` starts
+// no minimum.
+pub fn group(minimums: Minimums, calls: [Call], at_work: Timeline) -> List<Group> {
+  claim minimums_are_apart(result)
+
+  // The groups are in order of time.
+  claim every later in 0..result.size {
+    every earlier in 0..later { result[earlier].start <= result[later].start }
+  }
+
+  // A group that began away from work has the agreement's whole minimum.
+  claim every each in result {
+    each.minimum_minutes == if at_work.holds(each.start) { 0 } else { minimums.of(each.kind) }
+  }
+
+  // No call is dropped or counted twice.
+  claim every call: Call {
+    result.sum(each => each.calls.count(other => other == call))
+      == calls.count(other => other == call)
+  }
+
+  var groups = List<Group>(), reaches = Reaches {}
+  sorted = calls.sorted_by(each => (each.span.from, Int(each.kind)))
+  for at, call in sorted {
+    invariant every each in groups {
+      reaches.of(each.kind) is some(reach) and each.start + each.minimum_minutes <= reach.until
+    }
+
+    invariant every each in groups {
+      every next in sorted[at..] { each.start <= next.span.from }
+    }
+
+    invariant every later in 0..groups.size {
+      every earlier in 0..later { groups[earlier].start <= groups[later].start }
+    }
+
+    invariant minimums_are_apart(groups)
+    invariant every wanted: Call {
+      groups.sum(each => each.calls.count(other => other == wanted))
+        == sorted[..at].count(other => other == wanted)
+    }
+
+    // A call that begins just as this one ends is the same stretch of work, so it's in reach too.
+    just_after = call.span.to + 1
+    if reaches.group_for(call) is some(index) {
+      groups[index].calls.push(call)
+      reaches.extend(call.kind, index, just_after)
+    } else {
+      start = call.span.from
+      minimum_minutes = if at_work.has(start) { 0 } else { minimums.of(call.kind) }
+      reaches.extend(call.kind, groups.size, max(just_after, start + minimum_minutes))
+      groups.push(Group { kind: call.kind, start, minimum_minutes, calls: [call] })
+    }
+  }
+
+  groups
+}
