@@ -1,0 +1,115 @@
+// Decides which rate each minute earns, and turns minutes into money.
+import ./timeline { Minute, Minutes, Timeline }
+
+pub type Money = Decimal(2)
+
+type FineMoney = Decimal(4)
+pub type Wage = FineMoney where it > 0
+
+// A multiple of the hourly wage, such as 1.5.
+type Multiple = Decimal(2)
+pub type Rate = Multiple where it > 0
+
+pub const ordinary_rate: Rate = 1
+
+pub data Rates { callout: Rate, phone: Rate, higher: Rate }
+
+// What one nurse did, and what they're owed for.
+pub data Facts {
+  shifts: Timeline,
+  in_person: Timeline,
+  on_phone: Timeline,
+  callout_minimums: Timeline,
+  phone_minimums: Timeline,
+  required_rest: Timeline,
+  unrested: Timeline,
+}
+
+// The minutes that are paid at each rate. Ordinary hours on shift aren't among them.
+pub data PaidTime { callout: Timeline, phone: Timeline, higher: Timeline, lost_to_rest: Timeline }
+
+// The higher rate replaces one thing: the wage during a shift, and the call rate outside one. So
+// where a minimum runs on into a shift, it's still paid in full.
+pub fn paid_time(rates: Rates, facts: Facts) -> PaidTime {
+  claim every minute: Minute { result.higher.holds(minute) == facts.unrested.holds(minute) }
+
+  // A scheduled minute in required rest is paid as lost, unless it was worked at the higher rate.
+  claim every minute: Minute {
+    result.lost_to_rest.holds(minute)
+      == (facts.shifts.holds(minute)
+        and facts.required_rest.holds(minute)
+        and not result.higher.holds(minute))
+  }
+
+  // Every minute of a call or a minimum is paid somehow.
+  claim every minute: Minute {
+    spec is_paid =
+      result.callout.holds(minute) or result.phone.holds(minute) or result.higher.holds(minute)
+    spec is_worked = facts.in_person.holds(minute) or facts.on_phone.holds(minute)
+    spec is_guaranteed = facts.callout_minimums.holds(minute) or facts.phone_minimums.holds(minute)
+    if is_guaranteed or (is_worked and not facts.shifts.holds(minute)) { is_paid }
+  }
+
+  // No minute is paid at both call rates.
+  claim every minute: Minute {
+    not (result.callout.holds(minute) and result.phone.holds(minute))
+  }
+
+  var callout = call_time(facts, facts.in_person, facts.callout_minimums)
+  var phone = call_time(facts, facts.on_phone, facts.phone_minimums)
+  if rates.phone > rates.callout {
+    callout = callout.minus(phone)
+  } else {
+    phone = phone.minus(callout)
+  }
+
+  lost_to_rest = facts.shifts.shared_with(facts.required_rest).minus(facts.unrested)
+  PaidTime { callout, phone, higher: facts.unrested, lost_to_rest }
+}
+
+fn call_time(facts: Facts, worked: Timeline, minimums: Timeline) -> Timeline {
+  worked.minus(facts.shifts).plus(minimums).minus(facts.unrested.minus(facts.shifts))
+}
+
+// One line of a pay slip.
+pub data Line { time: Timeline, minutes: Minutes, rate: Rate, amount: Money }
+
+pub data Pay { callout: Line, phone: Line, higher: Line, lost_to_rest: Line, total: Money }
+
+// Returns none if an amount is too large for Money.
+pub fn price(wage: Wage, rates: Rates, time: PaidTime) -> Pay? {
+  // Hours lost to rest are paid at the whole wage, and unrested work at the higher rate.
+  claim if result is some(pay) { is_priced(pay.lost_to_rest, time.lost_to_rest, wage, 1) }
+  claim if result is some(pay) { is_priced(pay.higher, time.higher, wage, rates.higher) }
+  claim if result is some(pay) { is_priced(pay.callout, time.callout, wage, rates.callout) }
+  claim if result is some(pay) { is_priced(pay.phone, time.phone, wage, rates.phone) }
+  claim if result is some(pay) {
+    pay.total == pay.callout.amount + pay.phone.amount + pay.higher.amount + pay.lost_to_rest.amount
+  }
+
+  callout = try line(time.callout, wage, rates.callout)
+  phone = try line(time.phone, wage, rates.phone)
+  higher = try line(time.higher, wage, rates.higher)
+  lost_to_rest = try line(time.lost_to_rest, wage, ordinary_rate)
+  for_calls = try callout.amount.checked_add(phone.amount)
+  for_rest = try higher.amount.checked_add(lost_to_rest.amount)
+  Pay { callout, phone, higher, lost_to_rest, total: try for_calls.checked_add(for_rest) }
+}
+
+// The line's amount is the exact pay for this time, to the nearest cent, with half a cent going to
+// the nurse. A cent is 600,000 of these units: 100 for the wage, 100 for the rate and 60 minutes.
+spec fn is_priced(paid: Line, time: Timeline, wage: Wage, rate: Rate) -> Bool {
+  exact = wage.units * (rate.units * time.spans.sum(span => span.to - span.from))
+  paid.time == time
+    and paid.rate == rate
+    and -300_000 < paid.amount.units * 600_000 - exact <= 300_000
+}
+
+fn line(time: Timeline, wage: Wage, rate: Rate) -> Line? {
+  claim if result is some(paid) { is_priced(paid, time, wage, rate) }
+
+  minutes = time.minutes()
+  weighted_minutes = try rate.units.checked_mul(minutes)
+  cents = try wage.units.mul_div(weighted_minutes, 100 * 100 * 60, :half_up)
+  Line { time, minutes, rate, amount: Money.units(cents) }
+}
