@@ -3,11 +3,11 @@ import ./timeline { Minute, Minutes, Timeline }
 
 pub type Money = Decimal(2)
 
-type FineMoney = Decimal(4)
+pub type FineMoney = Decimal(4)
 pub type Wage = FineMoney where it > 0
 
 // A multiple of the hourly wage, such as 1.5.
-type Multiple = Decimal(2)
+pub type Multiple = Decimal(2)
 pub type Rate = Multiple where it > 0
 
 pub const ordinary_rate: Rate = 1

@@ -1,0 +1,75 @@
+import ./roster { CallTerms }
+import ./samples { at, between }
+import ./timeline { Span }
+
+const usual = Agreement {
+  callout: CallTerms { minimum_minutes: 240, rate: 1.5 },
+  phone: CallTerms { minimum_minutes: 30, rate: 1 },
+  rest: rest.Rules { minutes: 480, window_minutes: 660 },
+  higher_rate: 2,
+}
+
+fn ann() -> Nurse {
+  Nurse { name: "Ann", hourly_wage: 60, shifts: [between(830, 1700)] }
+}
+
+fn alone(nurse: Nurse, agreement: Agreement = usual) -> Outcome {
+  session = clinic.Session { hours: between(830, 1200), needs: 1, opens_with: 1 }
+  assess(Roster { agreement, nurses: [nurse], clinic: [session] })
+}
+
+test "a quiet night costs nothing, and the clinic opens on time" {
+  outcome = alone(ann())
+  expect outcome.nurses[0].pay.total == 0
+  expect outcome.clinic[0].shortages.is_empty()
+}
+
+test "hours lost to rest are paid in full, and the clinic opens late" {
+  outcome = alone(Nurse { ..ann(), callouts: [between(200, 300)] })
+  expect outcome.nurses[0].pay.callout.amount == 360
+  expect outcome.nurses[0].pay.lost_to_rest.amount == 150
+  expect outcome.clinic[0].opens_at == at(1100)
+}
+
+test "a second callout in the minimum only lifts its own minutes to the higher rate" {
+  owed = alone(Nurse { ..ann(), callouts: [between(200, 300), between(400, 430)] }).nurses[0].pay
+  expect (owed.callout.minutes, owed.higher.minutes, owed.lost_to_rest.minutes) == (210, 30, 240)
+  expect owed.total == 315 + 60 + 240
+}
+
+test "the higher rate goes on past the end of the rest, until the nurse is released" {
+  outcome =
+    alone(Nurse { ..ann(), callouts: [between(200, 300)], ordered_in: [between(900, 1300)] })
+  owed = outcome.nurses[0].pay
+  expect owed.higher.time.spans == [between(900, 1300)]
+  expect owed.higher.amount == 480
+  expect owed.lost_to_rest.time.spans == [between(830, 900), between(1300, 1700)]
+  expect outcome.clinic[0].opens_at == at(900)
+}
+
+test "phone advice breaks rest unless the agreement says that it isn't work" {
+  nurse = Nurse { ..ann(), phone: [between(300, 305)] }
+  expect alone(nurse).nurses[0].mornings[0].verdict == :protected_until(at(1105))
+
+  lenient = Agreement { ..usual, rest: rest.Rules { ..usual.rest, phone_is_work: false } }
+  expect alone(nurse, lenient).nurses[0].mornings[0].verdict == :rested
+  expect alone(nurse, lenient).nurses[0].pay.total == 30
+}
+
+test "a roster that can't be priced is refused" {
+  expect alone(ann(), Agreement { ..usual, higher_rate: 1.49 }) fails Problem.higher_rate_is_lower
+  expect assess(Roster { agreement: usual, nurses: [ann(), ann()] }) fails Problem.repeated_name(
+    "Ann"
+  )
+
+  forever = Span { from: Int.min_value(), to: Int.max_value() }
+  expect alone(Nurse { ..ann(), phone: [forever] }) fails Problem.outside_calendar("Ann")
+
+  costly = Nurse { ..ann(), hourly_wage: 900_000_000_000_000, callouts: [between(0, 100_000)] }
+  expect alone(costly) fails Problem.pay_too_large("Ann")
+}
+
+test "any roster is assessed or refused, without a panic" (roster: Roster) {
+  outcome = assess(roster) catch _ { return }
+  expect outcome.nurses.map(nurse => nurse.name) == roster.nurses.map(nurse => nurse.name)
+}

@@ -1,0 +1,70 @@
+// What the nurse in charge supplies, and the checks that it has to pass.
+import ./clinic
+import ./pay
+import ./rest
+import ./timeline { Minutes, Span }
+
+pub data CallTerms { minimum_minutes: Minutes, rate: pay.Rate }
+
+pub data Agreement { callout: CallTerms, phone: CallTerms, rest: rest.Rules, higher_rate: pay.Rate }
+
+// The spans may overlap, and be in any order.
+pub data Nurse {
+  name: Text,
+  hourly_wage: pay.Wage,
+  shifts: List<Span> = [],
+  callouts: List<Span> = [],
+  phone: List<Span> = [],
+  // Time in the clinic on instruction, rested or not. Each span ends at the nurse's release.
+  ordered_in: List<Span> = [],
+}
+
+pub data Roster { agreement: Agreement, nurses: List<Nurse>, clinic: List<clinic.Session> = [] }
+
+pub type Problem =
+  | higher_rate_is_lower
+  | repeated_name(Text)
+  | outside_calendar(Text)
+  | pay_too_large(Text)
+
+pub Problem is Shown {
+  fn text(self) -> Text {
+    match self {
+      :higher_rate_is_lower =>
+        "higher_rate can't be less than 1, the callout rate or the phone rate"
+      :repeated_name(name) => "two nurses are named {name}"
+      :outside_calendar(name) =>
+        "{name}'s times, with their rest and minimums, go outside the years 1 to 9998"
+      :pay_too_large(name) => "{name}'s pay is too large to work out"
+    }
+  }
+}
+
+// The years 1 to 9998, which can be written as dates in every time zone.
+const calendar = Span { from: -1_035_593_280, to: 4_222_846_080 }
+
+pub fn Roster.check(self) {
+  // A lower rate would cut the pay of a nurse who works without rest.
+  others = [pay.ordinary_rate, @agreement.callout.rate, @agreement.phone.rate]
+  if others.any(rate => rate > @agreement.higher_rate) { fail Problem.higher_rate_is_lower }
+
+  var names = Set<Text>()
+  for nurse in @nurses {
+    // A nurse who was listed twice would get two minimums, and count as two in the clinic.
+    if names.has(nurse.name) { fail Problem.repeated_name(nurse.name) }
+    names.add(nurse.name)
+
+    spans = nurse.shifts + nurse.callouts + nurse.phone + nurse.ordered_in
+    if not spans.all(span => @agreement.fits_calendar(span)) {
+      fail Problem.outside_calendar(nurse.name)
+    }
+  }
+}
+
+// Whether every time that the rules can work out from this span is in the calendar.
+fn Agreement.fits_calendar(self, span: Span) -> Bool {
+  reach = max(@rest.window_minutes, max(@callout.minimum_minutes, @phone.minimum_minutes))
+  reach < calendar.minutes()
+    and calendar.from + reach <= span.from
+    and span.to <= calendar.to - reach
+}
