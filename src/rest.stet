@@ -1,7 +1,8 @@
 // Decides whether a nurse got enough unbroken rest, and what's owed if not.
+import json { Json }
 import ./timeline { Minute, Minutes, Span, Timeline }
 
-pub data Rules {
+pub data Rules is Json {
   // The unbroken rest that a nurse needs before a working day.
   minutes: Minutes,
   // That rest only counts within this long before the day begins.

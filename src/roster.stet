@@ -1,12 +1,18 @@
 // What the nurse in charge supplies, and the checks that it has to pass.
+import json { Json }
 import ./clinic
 import ./pay
 import ./rest
 import ./timeline { Minutes, Span }
 
-pub data CallTerms { minimum_minutes: Minutes, rate: pay.Rate }
+pub data CallTerms is Json { minimum_minutes: Minutes, rate: pay.Rate }
 
-pub data Agreement { callout: CallTerms, phone: CallTerms, rest: rest.Rules, higher_rate: pay.Rate }
+pub data Agreement is Json {
+  callout: CallTerms,
+  phone: CallTerms,
+  rest: rest.Rules,
+  higher_rate: pay.Rate,
+}
 
 // The spans may overlap, and be in any order.
 pub data Nurse {

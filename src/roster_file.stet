@@ -1,0 +1,93 @@
+// Reads a roster from JSON, in which the times are as the station's clock shows them.
+import json { Json }
+import tzdata
+import zone { Zone }
+import ./clinic { Headcount }
+import ./pay
+import ./roster { Agreement, Roster }
+import ./timeline { Span }
+import ./wall_clock
+
+data Document is Json {
+  time_zone: Text,
+  agreement: Agreement,
+  clinic: List<Session> = [],
+  nurses: List<Nurse>,
+}
+
+data Times is Json { from: Text, to: Text }
+
+data Session is Json { from: Text, to: Text, needs: Headcount, opens_with: Headcount }
+  where opens_with <= needs, "opens_with can't be more than needs"
+
+data Nurse is Json {
+  name: Text,
+  hourly_wage: pay.Wage,
+  shifts: List<Times>,
+  callouts: List<Times> = [],
+  phone: List<Times> = [],
+  ordered_in: List<Times> = [],
+}
+
+pub data Station { zone: Zone, roster: Roster }
+
+// The message says where the mistake is, as in nurses[0].shifts[1].to.
+pub data Mistake { message: Text }
+
+pub fn read(source: [u8]) -> Station {
+  // A misspelled field is refused, since skipping it would leave calls unpaid.
+  document = json.decode_strict<Document>(source) catch e {
+    fail Mistake { message: if e.path.is_empty() { "{e.reason}" } else { "{e.path}: {e.reason}" } }
+  }
+
+  station = tzdata.load(document.time_zone)
+    else fail Mistake { message: "time_zone: no zone is named {json.quote(document.time_zone)}" }
+
+  var sessions = List<clinic.Session>()
+  for index, session in document.clinic {
+    hours = read_span(station, "clinic[{index}]", session.from, session.to)
+    sessions.push(clinic.Session { hours, needs: session.needs, opens_with: session.opens_with })
+  }
+
+  var nurses = List<roster.Nurse>()
+  for index, nurse in document.nurses {
+    nurses.push(roster.Nurse {
+      name: nurse.name,
+      hourly_wage: nurse.hourly_wage,
+      shifts: read_spans(station, "nurses[{index}].shifts", nurse.shifts),
+      callouts: read_spans(station, "nurses[{index}].callouts", nurse.callouts),
+      phone: read_spans(station, "nurses[{index}].phone", nurse.phone),
+      ordered_in: read_spans(station, "nurses[{index}].ordered_in", nurse.ordered_in),
+    })
+  }
+
+  Station {
+    zone: station,
+    roster: Roster { agreement: document.agreement, nurses, clinic: sessions },
+  }
+}
+
+fn read_spans(station: Zone, place: Str, entries: [Times]) -> List<Span> {
+  var spans = List<Span>()
+  for index, times in entries {
+    spans.push(read_span(station, "{place}[{index}]", times.from, times.to))
+  }
+
+  spans
+}
+
+fn read_span(station: Zone, place: Str, from_text: Str, to_text: Str) -> Span {
+  from = read_time(station, "{place}.from", from_text)
+  to = read_time(station, "{place}.to", to_text)
+  if to <= from {
+    fail Mistake { message: "{place}: must end after it begins" }
+  }
+
+  Span { from, to }
+}
+
+fn read_time(station: Zone, place: Str, text: Str) -> timeline.Minute {
+  wall_clock.read(station, text) catch e {
+    fail Mistake { message: "{place}: {json.quote(text)} {e.reason}" }
+  }
+}
