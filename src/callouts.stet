@@ -25,6 +25,12 @@ pub fn assess(roster: Roster) -> Outcome uses nothing {
   Outcome { nurses, clinic: roster.clinic.map(session => clinic.staffing(session, presence)) }
 }
 
+spec fn works(agreement: Agreement, nurse: Nurse, minute: Int) -> Bool {
+  covers(nurse.callouts, minute)
+    or covers(nurse.ordered_in, minute)
+    or (agreement.rest.phone_is_work and covers(nurse.phone, minute))
+}
+
 fn assess_nurse(agreement: Agreement, nurse: Nurse) -> NurseOutcome {
   claim if succeeds { calls.minimums_are_apart(result.groups) }
 
@@ -37,17 +43,33 @@ fn assess_nurse(agreement: Agreement, nurse: Nurse) -> NurseOutcome {
     }
   }
 
+  claim if succeeds {
+    pay.is_priced(result.pay.lost_to_rest, result.pay.lost_to_rest.time, nurse.hourly_wage, 1)
+  }
+
   // No work is done in required rest for less than the higher rate.
   claim if succeeds {
     every minute: Minute {
-      spec is_working = covers(nurse.callouts, minute)
-        or result.in_clinic.holds(minute)
-        or covers(nurse.ordered_in, minute)
-        or (agreement.rest.phone_is_work and covers(nurse.phone, minute))
+      spec is_working = works(agreement, nurse, minute) or result.in_clinic.holds(minute)
       if is_working and result.recovery.required.holds(minute) {
         result.pay.higher.time.holds(minute)
       }
     }
+  }
+
+  // The higher rate doesn't stop until the nurse is released.
+  claim if succeeds {
+    every minute: Minute {
+      if result.pay.higher.time.holds(minute) and works(agreement, nurse, minute + 1) {
+        result.pay.higher.time.holds(minute + 1)
+      }
+    }
+  }
+
+  claim if succeeds {
+    pay.is_priced(
+      result.pay.higher, result.pay.higher.time, nurse.hourly_wage, agreement.higher_rate,
+    )
   }
 
   // A nurse who is resting or on a callout isn't counted in the clinic.

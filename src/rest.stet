@@ -88,6 +88,13 @@ pub fn recover(rules: Rules, shifts: Timeline, work: Timeline) -> Recovery {
     }
   }
 
+  // Unrested work stays so for as long as it goes on.
+  claim every minute: Minute {
+    if result.unrested.holds(minute) and work.holds(minute + 1) {
+      result.unrested.holds(minute + 1)
+    }
+  }
+
   // Only minutes that were worked are unrested.
   claim every minute: Minute {
     if result.unrested.holds(minute) { work.holds(minute) }
