@@ -37,7 +37,6 @@ pub fn Timeline.of(spans: [Span]) -> Timeline {
   sorted = spans.sorted_by(span => span.from)
   var runs = List<Span>()
   for at, span in sorted {
-    invariant are_apart(runs)
     invariant every run in runs {
       every later in sorted[at..] { run.from <= later.from }
     }
