@@ -99,8 +99,10 @@ pub fn price(wage: Wage, rates: Rates, time: PaidTime) -> Pay? {
 // The line's amount is the exact pay for this time, to the nearest cent, with half a cent going to
 // the nurse. A cent is 600,000 of these units: 100 for the wage, 100 for the rate and 60 minutes.
 pub spec fn is_priced(paid: Line, time: Timeline, wage: Wage, rate: Rate) -> Bool {
-  exact = wage.units * (rate.units * time.spans.sum(span => span.to - span.from))
+  minutes = time.spans.sum(span => span.to - span.from)
+  exact = wage.units * (rate.units * minutes)
   paid.time == time
+    and paid.minutes == minutes
     and paid.rate == rate
     and -300_000 < paid.amount.units * 600_000 - exact <= 300_000
 }
