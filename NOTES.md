@@ -23,3 +23,41 @@
 4. After a night with calls, nobody is expected at work until they've had enough unbroken rest.
 5. No minute of a call goes unpaid, and none is paid at two call rates.
 6. A nurse who is resting is never counted as staffing the clinic, and no short minute is left out.
+
+## Other rules
+
+Calls
+- A minimum runs from the start of the call that opened it. Later calls don't extend it, and any
+  minutes that they run past it are paid as worked.
+- A callout just as a minimum ends starts another, unless it follows straight on from a callout.
+- Phone advice that begins in a callout's minimum, or during or straight after a callout, starts no
+  minimum.
+- A call that begins while the nurse is at work starts no minimum, and only earns the call rate
+  outside the shift. One that wakes a nurse in hours lost to rest does start a minimum.
+- Time `ordered_in` has no minimum. Outside a shift, it's paid at the callout rate or the higher rate.
+- Spans may overlap and come in any order. A minute that could earn both call rates gets the better.
+
+Rest
+- Exactly the required rest is enough. It's counted from the end of the last scheduled shift at the
+  earliest.
+- A nurse who had their rest before an early callout isn't delayed by it.
+- Rest becomes required when a nurse who hasn't had it is released too late to have it before the
+  shift. A call before that point earns the call rate, and not the higher one.
+- If an unrested nurse's call runs into the shift, the higher rate begins with the shift.
+- The return time that's reported is the end of the last rest, after any interruptions.
+
+Pay
+- The higher rate replaces the wage during a shift, and the call rate outside one.
+- The total leaves out wages for ordinary hours on shift.
+- Each of a nurse's four lines of pay is rounded once, with half a cent going to the nurse.
+- A wage has up to four decimal places, and a rate up to two.
+
+The clinic
+- A nurse on a callout doesn't staff the clinic, but one giving phone advice does.
+- It opens at the first minute with enough nurses, and may close again later.
+
+What's refused
+- A higher rate that's below 1 or below either call rate.
+- Two nurses with the same name, a field that isn't known, or a span that doesn't end after it begins.
+- A time that isn't a whole minute, one that the clocks skip, and one that they repeat unless it has
+  an offset, as in `2026-11-01 01:30-04:00`.
