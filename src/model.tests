@@ -3,6 +3,7 @@
 import random
 import ./callouts
 import ./clinic
+import ./pay
 import ./rest
 import ./roster { Agreement, CallTerms, Nurse, Roster }
 import ./samples { is_in }
@@ -82,15 +83,21 @@ fn is_covered(minimums: [Span], calls: [Span], minute: Minute) -> Bool {
   is_in(minimums, minute) or is_in(calls, minute - 1)
 }
 
+fn start_minimum(edit started: List<Span>, terms: CallTerms, now: Minute) {
+  if terms.minimum_minutes > 0 {
+    started.push(Span { from: now, to: now + terms.minimum_minutes })
+  }
+}
+
 // The callout minimums, and the phone minimums.
 fn minimums(agreement: Agreement, nurse: Nurse, states: [State]) -> (List<Span>, List<Span>) {
   var callout = List<Span>(), phone = List<Span>()
   for now, state in states {
     if is_at_work(nurse, state, now) or is_covered(callout, nurse.callouts, now) { continue }
     if is_in(nurse.callouts, now) {
-      callout.push(Span { from: now, to: now + agreement.callout.minimum_minutes })
+      start_minimum(edit callout, agreement.callout, now)
     } else if is_in(nurse.phone, now) and not is_covered(phone, nurse.phone, now) {
-      phone.push(Span { from: now, to: now + agreement.phone.minimum_minutes })
+      start_minimum(edit phone, agreement.phone, now)
     }
   }
 
@@ -102,30 +109,41 @@ fn expect_pay(agreement: Agreement, nurse: Nurse, states: [State], found: callou
   expect found.groups.filter_map(group => group.minimum())
     == (callout_minimums + phone_minimums).sorted_by(span => span.from)
 
-  // Each minute's pay is added up in hundredths of a minute's wage.
-  var hundredths = 0
+  var callout = List<Minute>(), phone = List<Minute>()
+  var higher = List<Minute>(), lost = List<Minute>()
   for minute, state in states {
     is_scheduled = is_in(nurse.shifts, minute)
-    expect found.pay.higher.time.has(minute) == state.is_unrested
-    expect found.pay.lost_to_rest.time.has(minute) == (is_scheduled and state.is_resting)
-    if state.is_unrested { hundredths += agreement.higher_rate.units }
-    if is_scheduled and state.is_resting { hundredths += 100 }
+    if state.is_unrested { higher.push(minute) }
+    if is_scheduled and state.is_resting { lost.push(minute) }
     if state.is_unrested and not is_scheduled { continue }
 
-    var best = 0
     is_in_person = is_in(nurse.callouts + nurse.ordered_in, minute)
-    if is_in(callout_minimums, minute) or (is_in_person and not is_scheduled) {
-      best = agreement.callout.rate.units
+    earns_callout = is_in(callout_minimums, minute) or (is_in_person and not is_scheduled)
+    earns_phone = is_in(phone_minimums, minute) or (is_in(nurse.phone, minute) and not is_scheduled)
+    if earns_phone and (not earns_callout or agreement.phone.rate > agreement.callout.rate) {
+      phone.push(minute)
+    } else if earns_callout {
+      callout.push(minute)
     }
-
-    if is_in(phone_minimums, minute) or (is_in(nurse.phone, minute) and not is_scheduled) {
-      best = max(best, agreement.phone.rate.units)
-    }
-
-    hundredths += best
   }
 
-  expect found.pay.total.units == hundredths  // At 60 an hour, a hundredth of a minute is a cent.
+  lines = [
+    (found.pay.callout, callout, agreement.callout.rate),
+    (found.pay.phone, phone, agreement.phone.rate),
+    (found.pay.higher, higher, agreement.higher_rate),
+    (found.pay.lost_to_rest, lost, hundredths(100)),
+  ]
+
+  var total = 0
+  for (line, minutes, rate) in lines {
+    // A wage is in hundredths of a cent an hour, and a rate in hundredths.
+    cents = (nurse.hourly_wage.units * rate.units * minutes.size + 300_000) / 600_000
+    expect minutes.all(minute => line.time.has(minute))
+    expect (line.minutes, line.rate, line.amount.units) == (minutes.size, rate, cents)
+    total += cents
+  }
+
+  expect found.pay.total.units == total
 }
 
 fn mornings(rules: rest.Rules, nurse: Nurse, states: [State]) -> List<rest.Morning> {
@@ -162,29 +180,44 @@ fn draw_spans(edit rng: random.Rng, most: Size, longest: Size) -> List<Span> {
   spans
 }
 
+fn hundredths(count: Int) -> pay.Rate { pay.Multiple.units(count) }
+
+// There are few rates, so that two are often equal.
+fn draw_terms(edit rng: random.Rng, longest: Size) -> CallTerms {
+  CallTerms { minimum_minutes: rng.below(longest + 1), rate: hundredths(67 + 33 * rng.below(5)) }
+}
+
+fn draw_session(edit rng: random.Rng) -> clinic.Session {
+  from = rng.below(70)
+  needs = 1 + rng.below(3)
+  hours = Span { from, to: from + 1 + rng.below(30) }
+  clinic.Session { hours, needs, opens_with: 1 + rng.below(needs) }
+}
+
 fn draw_roster(seed: u32) -> Roster {
   var rng = random.new(seed)
   needed = 1 + rng.below(12)
+  callout = draw_terms(edit rng, 10)
+  phone = draw_terms(edit rng, 6)
   agreement = Agreement {
-    callout: CallTerms { minimum_minutes: 1 + rng.below(10), rate: 1.5 },
-    phone: CallTerms {
-      minimum_minutes: 1 + rng.below(6),
-      rate: if rng.below(3) == 0 { 1.75 } else { 1 },
-    },
+    callout,
+    phone,
     rest: rest.Rules {
       minutes: needed,
       window_minutes: needed + rng.below(10),
       break_minutes: rng.below(min(needed, 3)),
       phone_is_work: rng.below(4) > 0,
     },
-    higher_rate: 2,
+    higher_rate: hundredths(
+      max(100, max(callout.rate.units, phone.rate.units)) + 25 * rng.below(4)
+    ),
   }
 
   var nurses = List<Nurse>()
   for name in ["Ann", "Bo"] {
     nurses.push(Nurse {
       name,
-      hourly_wage: 60,
+      hourly_wage: pay.FineMoney.units(1 + rng.below(1_000_000)),
       shifts: draw_spans(edit rng, 5, 15),
       callouts: draw_spans(edit rng, 6, if rng.below(5) == 0 { 30 } else { 5 }),
       phone: draw_spans(edit rng, 6, 3),
@@ -192,8 +225,27 @@ fn draw_roster(seed: u32) -> Roster {
     })
   }
 
-  session = clinic.Session { hours: Span { from: 0, to: horizon }, needs: 2, opens_with: 1 }
-  Roster { agreement, nurses, clinic: [session] }
+  all_day = clinic.Session { hours: Span { from: 0, to: horizon }, needs: 2, opens_with: 1 }
+  Roster { agreement, nurses, clinic: [all_day, draw_session(edit rng)] }
+}
+
+// `present` has the number of nurses in the clinic at each minute.
+fn expect_staffing(session: clinic.Session, present: [Int], found: clinic.Staffing) {
+  var opens_at: Minute? = none
+  for minute, count in present {
+    is_in_hours = is_in([session.hours], minute)
+    if is_in_hours and count >= session.opens_with and opens_at is none { opens_at = minute }
+
+    listed = found.shortages.filter(each => each.span.has(minute))
+    if is_in_hours and count < session.needs {
+      expect listed.map(each => (each.present, each.is_closed))
+        == [(count, count < session.opens_with)]
+    } else {
+      expect listed.is_empty()
+    }
+  }
+
+  expect (found.session, found.opens_at) == (session, opens_at)
 }
 
 fn expect_agreement(roster: Roster) {
@@ -210,13 +262,15 @@ fn expect_agreement(roster: Roster) {
     }
   }
 
-  for minute, count in present {
-    shortage = outcome.clinic[0].shortages.first_where(each => each.span.has(minute))
-    expect (shortage?.present else 2) == count
-  }
+  for index, session in roster.clinic { expect_staffing(session, present, outcome.clinic[index]) }
 }
 
 test "the library agrees with the model" {
   set_time_limit(120s)
   for seed in 0..3000 { expect_agreement(draw_roster(u32(seed))) }
+}
+
+// This one gives `stet test --for` new rosters to try.
+test "the library agrees with the model on any seed" (seed: u32) {
+  expect_agreement(draw_roster(seed))
 }
