@@ -1,6 +1,6 @@
 // Decides whether a nurse got enough unbroken rest, and what's owed if not.
 import json { Json }
-import ./timeline { Minute, Minutes, Span, Timeline }
+import ./timeline { Minute, Minutes, Span, Timeline, covers, covers_none }
 
 pub data Rules is Json {
   // The unbroken rest that a nurse needs before a working day.
@@ -36,22 +36,88 @@ pub data Recovery {
 // The minutes in which the nurse isn't expected at work for ordinary pay.
 pub fn Recovery.protected(self) -> Timeline { @required.plus(@unrested) }
 
+// The claims' terms, which say minute by minute what the rules mean. `work` is all the work that
+// breaks rest, apart from the shifts.
+
+pub spec fn starts_day(rules: Rules, shifts: [Span], minute: Int) -> Bool {
+  covers(shifts, minute) and covers_none(shifts, minute - rules.break_minutes - 1, minute)
+}
+
+// This minute is in the window before the day, and no shift comes between them.
+pub spec fn is_in_night(rules: Rules, shifts: [Span], day: Int, minute: Int) -> Bool {
+  day - rules.window_minutes <= minute and covers_none(shifts, minute, day)
+}
+
+// The night before this day has `length` unbroken minutes without work.
+pub spec fn has_rest(rules: Rules, shifts: [Span], work: [Span], day: Int, length: Int) -> Bool {
+  any from in day - rules.window_minutes..=day - length {
+    covers_none(shifts, from, day) and covers_none(work, from, from + length)
+  }
+}
+
+pub spec fn starts_tired(rules: Rules, shifts: [Span], work: [Span], day: Int) -> Bool {
+  starts_day(rules, shifts, day) and not has_rest(rules, shifts, work, day, rules.minutes)
+}
+
+// The next day starts without enough rest, and a whole rest no longer fits after this minute.
+pub spec fn is_too_late(rules: Rules, shifts: [Span], work: [Span], minute: Int) -> Bool {
+  any day in minute + 1..=minute + rules.minutes {
+    starts_tired(rules, shifts, work, day) and covers_none(shifts, minute, day)
+  }
+}
+
 // The time before a working day in which rest counts. The day begins where the span ends.
 data Night { span: Span, longest_rest: Minutes }
 
+spec fn Night.is_right(self, rules: Rules, shifts: [Span], work: [Span]) -> Bool {
+  day = @span.to
+  starts_day(rules, shifts, day)
+    and is_in_night(rules, shifts, day, @span.from)
+    and (@span.from == day - rules.window_minutes or covers(shifts, @span.from - 1))
+    and has_rest(rules, shifts, work, day, @longest_rest)
+    and not has_rest(rules, shifts, work, day, @longest_rest + 1)
+    and starts_tired(rules, shifts, work, day) == (@longest_rest < rules.minutes)
+}
+
 fn nights(rules: Rules, shifts: Timeline, work: Timeline) -> List<Night> {
+  claim every night in result { night.is_right(rules, shifts.spans, work.spans) }
+  claim every day: Minute {
+    if starts_day(rules, shifts.spans, day) {
+      any night in result { night.span.to == day }
+    }
+  }
+
   var found = List<Night>()
   for index, shift in shifts.spans {
+    invariant every night in found { night.is_right(rules, shifts.spans, work.spans) }
+    invariant every done in shifts.spans[..index] {
+      if starts_day(rules, shifts.spans, done.from) {
+        any night in found { night.span.to == done.from }
+      }
+    }
+
     var from = shift.from - rules.window_minutes
     if index > 0 {
       last_shift_ended = shifts.spans[index - 1].to
+      prove shifts.holds(last_shift_ended - 1)
       if shift.from - last_shift_ended <= rules.break_minutes { continue }
       from = max(from, last_shift_ended)
     }
 
     span = Span { from, to: shift.from }
-    rests = work.gaps(span).spans.map(gap => gap.minutes())
-    found.push(Night { span, longest_rest: rests.max() else 0 })
+    night = Night { span, longest_rest: work.longest_gap(span) }
+    prove starts_day(rules, shifts.spans, shift.from)
+    prove covers_none(shifts.spans, from, shift.from)
+    prove has_rest(rules, shifts.spans, work.spans, shift.from, night.longest_rest)
+    prove not has_rest(rules, shifts.spans, work.spans, shift.from, night.longest_rest + 1)
+    prove night.is_right(rules, shifts.spans, work.spans)
+    found.push(night)
+  }
+
+  prove every day: Minute {
+    if starts_day(rules, shifts.spans, day) {
+      not shifts.holds(day - 1) and any shift in shifts.spans { shift.from == day }
+    }
   }
 
   found
@@ -60,6 +126,10 @@ fn nights(rules: Rules, shifts: Timeline, work: Timeline) -> List<Night> {
 // In a night without enough rest, work in these minutes leaves no time to make it up before the
 // day.
 fn too_late_to_recover(rules: Rules, shifts: Timeline, work: Timeline) -> Timeline {
+  claim every minute: Minute {
+    result.holds(minute) == is_too_late(rules, shifts.spans, work.spans, minute)
+  }
+
   short_nights = nights(rules, shifts, work).filter(night => night.longest_rest < rules.minutes)
   Timeline.of(short_nights.map(night => Span {
     from: max(night.span.from, night.span.to - rules.minutes),

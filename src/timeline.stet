@@ -17,6 +17,14 @@ pub spec fn covers(spans: [Span], minute: Int) -> Bool {
   any span in spans { span.from <= minute < span.to }
 }
 
+pub spec fn covers_all(spans: [Span], from: Int, to: Int) -> Bool {
+  every minute in from..to { covers(spans, minute) }
+}
+
+pub spec fn covers_none(spans: [Span], from: Int, to: Int) -> Bool {
+  every minute in from..to { not covers(spans, minute) }
+}
+
 // The spans are in order, and no two overlap or touch.
 spec fn are_apart(spans: [Span]) -> Bool {
   every j in 0..spans.size {
@@ -100,6 +108,44 @@ pub fn Timeline.gaps(self, window: Span) -> Timeline {
   Timeline.of(gaps)
 }
 
+// The length of the longest stretch of `window` that has no minute in this set.
+pub fn Timeline.longest_gap(self, window: Span) -> Minutes {
+  claim any from in window.from..=window.to - result { covers_none(@spans, from, from + result) }
+  claim every from in window.from..window.to {
+    every to in from..=window.to {
+      if covers_none(@spans, from, to) { to - from <= result }
+    }
+  }
+
+  gaps = @gaps(window)
+  longest = gaps.spans.map(gap => gap.minutes()).max() else 0
+  prove covers_none(@spans, window.from, window.from + 0)
+  prove every gap in gaps.spans { gaps.holds(gap.from) and gaps.holds(gap.to - 1) }
+  prove every gap in gaps.spans {
+    window.from <= gap.from and gap.to <= window.to and covers_none(@spans, gap.from, gap.to)
+  }
+
+  prove every gap in gaps.spans { gap.to - gap.from <= longest }
+  prove longest == 0 or any gap in gaps.spans { gap.to - gap.from == longest }
+  prove every from in window.from..window.to {
+    every to in from + 1..=window.to {
+      if covers_none(@spans, from, to) { to - from <= longest }
+    }
+  } by {
+    is_in_one_run(gaps, from, to)
+  }
+
+  longest
+}
+
+proof fn is_in_one_run(timeline: Timeline, from: Int, to: Int) {
+  require from < to, covers_all(timeline.spans, from, to)
+  claim any run in timeline.spans { run.from <= from and to <= run.to }
+
+  prove timeline.holds(from)
+  prove every run in timeline.spans { not timeline.holds(run.to) }
+}
+
 // The runs that share a minute with `window`, uncut.
 pub fn Timeline.overlapping(self, window: Span) -> [Span] {
   claim are_apart(result)
@@ -116,6 +162,9 @@ pub fn Timeline.overlapping(self, window: Span) -> [Span] {
 // The unbroken run that this minute is in.
 pub fn Timeline.run_at(self, minute: Minute) -> Span? {
   claim (result is not none) == @holds(minute)
+  claim if result is some(run) {
+    minute < run.to and covers_all(@spans, minute, run.to) and not @holds(run.to)
+  }
 
   run = try @spans.get(@spans.partition_point(each => each.to <= minute))
   if run.has(minute) { run } else { none }
