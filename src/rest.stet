@@ -1,6 +1,8 @@
 // Decides whether a nurse got enough unbroken rest, and what's owed if not.
+part proofs/rest
+
 import json { Json }
-import ./timeline { Minute, Minutes, Span, Timeline, covers, covers_none }
+import ./timeline { Minute, Minutes, Span, Timeline, covers, covers_all, covers_none }
 
 pub data Rules is Json {
   // The unbroken rest that a nurse needs before a working day.
@@ -63,6 +65,52 @@ pub spec fn starts_tired(rules: Rules, shifts: [Span], work: [Span], day: Int) -
 pub spec fn is_too_late(rules: Rules, shifts: [Span], work: [Span], minute: Int) -> Bool {
   any day in minute + 1..=minute + rules.minutes {
     starts_tired(rules, shifts, work, day) and covers_none(shifts, minute, day)
+  }
+}
+
+// The nurse is released now, from work that came too late to recover or met required rest.
+pub spec fn is_owed_rest(
+  rules: Rules,
+  shifts: [Span],
+  work: [Span],
+  required: [Span],
+  release: Int,
+) -> Bool {
+  not covers(work, release) and any worked: Minute {
+    worked < release
+      and covers_all(work, worked, release)
+      and (is_too_late(rules, shifts, work, worked) or covers(required, worked))
+  }
+}
+
+// Rest is required for a whole rest after each such release, and at no other time. This looks only
+// at earlier required minutes, so just one answer meets it.
+pub spec fn Recovery.requires_what_is_owed(
+  self,
+  rules: Rules,
+  shifts: [Span],
+  work: [Span],
+) -> Bool {
+  every minute: Minute {
+    @required.holds(minute) == any release in minute - rules.minutes + 1..=minute {
+      is_owed_rest(rules, shifts, work, @required.spans, release)
+    }
+  }
+}
+
+// Work is unrested from when it meets required rest, or runs on into a day that starts without
+// enough, until the release. No other work is.
+pub spec fn Recovery.marks_what_is_unrested(
+  self,
+  rules: Rules,
+  shifts: [Span],
+  work: [Span],
+) -> Bool {
+  every minute: Minute {
+    runs_into_day = covers(work, minute - 1) and starts_tired(rules, shifts, work, minute)
+    @unrested.holds(minute)
+      == (covers(work, minute)
+        and (@required.holds(minute) or runs_into_day or @unrested.holds(minute - 1)))
   }
 }
 
@@ -140,6 +188,9 @@ fn too_late_to_recover(rules: Rules, shifts: Timeline, work: Timeline) -> Timeli
 // `work` is all the work that breaks rest, apart from the shifts. The nurse is released at the end
 // of each of its runs.
 pub fn recover(rules: Rules, shifts: Timeline, work: Timeline) -> Recovery {
+  claim result.requires_what_is_owed(rules, shifts.spans, work.spans)
+  claim result.marks_what_is_unrested(rules, shifts.spans, work.spans)
+
   // Work that meets required rest is unrested for every minute until the release.
   claim every run in work.spans {
     every minute: Minute {
@@ -192,9 +243,38 @@ pub fn recover(rules: Rules, shifts: Timeline, work: Timeline) -> Recovery {
       }
     }
 
+    invariant every done in work.spans[..at] {
+      if meets(too_late.spans, done) {
+        any rest in required { rest.from == done.to }
+      }
+    }
+
+    invariant every rest in required {
+      any done in work.spans[..at] {
+        done.to == rest.from and (meets(too_late.spans, done) or covers(required, done.from))
+      }
+    }
+
+    invariant every done in work.spans[..at] {
+      every night in too_late.spans {
+        if done.from < night.to < done.to { covers(unrested, night.to) }
+      }
+    }
+
+    invariant every span in unrested {
+      covers(required, span.from) or (work.holds(span.from - 1) and ends_at(too_late, span.from))
+    }
+
+    prove every night in too_late.spans {
+      too_late.holds(night.to - 1) and not too_late.holds(night.to)
+    }
+
     if required.last() is some(rest) and run.from < rest.to {
       unrested.push(run)
     } else if too_late.overlapping(run).first() is some(night) {
+      prove too_late.holds(max(night.from, run.from))
+      prove meets(too_late.spans, run)
+
       // Work that goes on into the day is unrested from the start of the shift.
       if night.to < run.to { unrested.push(Span { from: night.to, to: run.to }) }
     } else {
@@ -204,7 +284,20 @@ pub fn recover(rules: Rules, shifts: Timeline, work: Timeline) -> Recovery {
     required.push(Span { from: run.to, to: run.to + rules.minutes })
   }
 
-  Recovery { required: Timeline.of(required), unrested: Timeline.of(unrested) }
+  recovery = Recovery { required: Timeline.of(required), unrested: Timeline.of(unrested) }
+  proof too_late_ends_at_tired_days(rules, shifts, work, too_late)
+  proof releases_are_ends_of_runs(rules, shifts, work, too_late, recovery.required)
+  prove every rest in required {
+    is_owed_rest(rules, shifts.spans, work.spans, recovery.required.spans, rest.from)
+  }
+
+  prove every run in work.spans {
+    if meets(recovery.required.spans, run) {
+      any rest in required { rest.from == run.to }
+    }
+  }
+
+  recovery
 }
 
 pub fn mornings(
