@@ -45,11 +45,6 @@ pub spec fn starts_day(rules: Rules, shifts: [Span], minute: Int) -> Bool {
   covers(shifts, minute) and covers_none(shifts, minute - rules.break_minutes - 1, minute)
 }
 
-// This minute is in the window before the day, and no shift comes between them.
-pub spec fn is_in_night(rules: Rules, shifts: [Span], day: Int, minute: Int) -> Bool {
-  day - rules.window_minutes <= minute and covers_none(shifts, minute, day)
-}
-
 // The night before this day has `length` unbroken minutes without work.
 pub spec fn has_rest(rules: Rules, shifts: [Span], work: [Span], day: Int, length: Int) -> Bool {
   any from in day - rules.window_minutes..=day - length {
@@ -114,13 +109,89 @@ pub spec fn Recovery.marks_what_is_unrested(
   }
 }
 
+pub spec fn Recovery.protects(self, minute: Int) -> Bool {
+  @required.holds(minute) or @unrested.holds(minute)
+}
+
+pub spec fn was_called(rules: Rules, shifts: [Span], work: [Span], day: Int) -> Bool {
+  any minute in day - rules.window_minutes..day {
+    covers(work, minute) and covers_none(shifts, minute, day)
+  }
+}
+
+// A whole rest ends at `end`, in which the nurse did no work and was excused from any shift.
+pub spec fn Recovery.completes_rest(self, rules: Rules, work: [Span], end: Int) -> Bool {
+  covers_none(work, end - rules.minutes, end)
+    and covers_all(@required.spans, end - rules.minutes, end)
+}
+
+pub spec fn Recovery.ends_with_whole_rests(self, rules: Rules, work: [Span]) -> Bool {
+  every end: Minute {
+    if @protects(end - 1) and not @protects(end) { @completes_rest(rules, work, end) }
+  }
+}
+
+// The harm that the rules are there to stop. After a night with calls and too little rest, there's
+// no minute at which the nurse can be expected until they've had a whole rest.
+pub spec fn Recovery.expects_nobody_tired(
+  self,
+  rules: Rules,
+  shifts: [Span],
+  work: [Span],
+) -> Bool {
+  every day: Minute {
+    every expected: Minute {
+      if starts_tired(rules, shifts, work, day)
+          and was_called(rules, shifts, work, day)
+          and day <= expected
+          and not @protects(expected) {
+        any end in day + 1..=expected { @completes_rest(rules, work, end) }
+      }
+    }
+  }
+}
+
+// A return time is the first minute that isn't protected, and a whole rest leads up to it.
+pub spec fn Morning.is_right(
+  self,
+  rules: Rules,
+  shifts: [Span],
+  work: [Span],
+  recovery: Recovery,
+) -> Bool {
+  day = @shift_starts
+  is_tired = starts_tired(rules, shifts, work, day)
+  starts_day(rules, shifts, day)
+    and has_rest(rules, shifts, work, day, @longest_rest)
+    and not has_rest(rules, shifts, work, day, @longest_rest + 1)
+    and match @verdict {
+      :rested => not recovery.protects(day) and not is_tired
+      :short_turnaround =>
+        not recovery.protects(day) and is_tired and not was_called(rules, shifts, work, day)
+      :protected_until(back) => day < back
+        and (every minute in day..back { recovery.protects(minute) })
+        and not recovery.protects(back)
+        and recovery.completes_rest(rules, work, back)
+    }
+}
+
+// Each working day is listed once, in order.
+pub spec fn lists_every_day(rules: Rules, shifts: [Span], listed: [Morning]) -> Bool {
+  (every day: Minute {
+    if starts_day(rules, shifts, day) {
+      any morning in listed { morning.shift_starts == day }
+    }
+  }) and every i in 1..listed.size { listed[i - 1].shift_starts < listed[i].shift_starts }
+}
+
 // The time before a working day in which rest counts. The day begins where the span ends.
 data Night { span: Span, longest_rest: Minutes }
 
 spec fn Night.is_right(self, rules: Rules, shifts: [Span], work: [Span]) -> Bool {
   day = @span.to
   starts_day(rules, shifts, day)
-    and is_in_night(rules, shifts, day, @span.from)
+    and day - rules.window_minutes <= @span.from
+    and covers_none(shifts, @span.from, day)
     and (@span.from == day - rules.window_minutes or covers(shifts, @span.from - 1))
     and has_rest(rules, shifts, work, day, @longest_rest)
     and not has_rest(rules, shifts, work, day, @longest_rest + 1)
@@ -135,8 +206,12 @@ fn nights(rules: Rules, shifts: Timeline, work: Timeline) -> List<Night> {
     }
   }
 
+  claim every i in 1..result.size { result[i - 1].span.to < result[i].span.to }
+
   var found = List<Night>()
   for index, shift in shifts.spans {
+    invariant every night in found { index > 0 and night.span.to <= shifts.spans[index - 1].from }
+    invariant every i in 1..found.size { found[i - 1].span.to < found[i].span.to }
     invariant every night in found { night.is_right(rules, shifts.spans, work.spans) }
     invariant every done in shifts.spans[..index] {
       if starts_day(rules, shifts.spans, done.from) {
@@ -179,10 +254,22 @@ fn too_late_to_recover(rules: Rules, shifts: Timeline, work: Timeline) -> Timeli
   }
 
   short_nights = nights(rules, shifts, work).filter(night => night.longest_rest < rules.minutes)
-  Timeline.of(short_nights.map(night => Span {
+  last_hours = short_nights.map(night => Span {
     from: max(night.span.from, night.span.to - rules.minutes),
     to: night.span.to,
-  }))
+  })
+
+  prove every day: Minute {
+    if starts_tired(rules, shifts.spans, work.spans, day) {
+      any span in last_hours { span.to == day }
+    }
+  }
+
+  prove every span in last_hours {
+    span.from == span.to - rules.minutes or shifts.holds(span.from - 1)
+  }
+
+  Timeline.of(last_hours)
 }
 
 // `work` is all the work that breaks rest, apart from the shifts. The nurse is released at the end
@@ -190,6 +277,8 @@ fn too_late_to_recover(rules: Rules, shifts: Timeline, work: Timeline) -> Timeli
 pub fn recover(rules: Rules, shifts: Timeline, work: Timeline) -> Recovery {
   claim result.requires_what_is_owed(rules, shifts.spans, work.spans)
   claim result.marks_what_is_unrested(rules, shifts.spans, work.spans)
+  claim result.ends_with_whole_rests(rules, work.spans)
+  claim result.expects_nobody_tired(rules, shifts.spans, work.spans)
 
   // Work that meets required rest is unrested for every minute until the release.
   claim every run in work.spans {
@@ -297,6 +386,12 @@ pub fn recover(rules: Rules, shifts: Timeline, work: Timeline) -> Recovery {
     }
   }
 
+  prove every minute: Minute {
+    if recovery.unrested.holds(minute - 1) { recovery.protects(minute) }
+  }
+
+  proof protection_ends_with_whole_rests(rules, shifts, work, recovery)
+  proof nobody_is_expected_tired(rules, shifts, work, recovery)
   recovery
 }
 
@@ -306,6 +401,11 @@ pub fn mornings(
   work: Timeline,
   recovery: Recovery,
 ) -> List<Morning> {
+  proved require recovery.ends_with_whole_rests(rules, work.spans)
+  proved require recovery.expects_nobody_tired(rules, shifts.spans, work.spans)
+  claim every morning in result { morning.is_right(rules, shifts.spans, work.spans, recovery) }
+  claim lists_every_day(rules, shifts.spans, result)
+
   protected = recovery.protected()
   nights(rules, shifts, work).map(night => {
     shift_starts = night.span.to

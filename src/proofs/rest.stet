@@ -64,3 +64,108 @@ proof fn releases_are_ends_of_runs(
     prove every run in work.spans { not work.holds(run.to) }
   }
 }
+
+proof fn work_is_followed_by_rest(
+  rules: Rules,
+  shifts: Timeline,
+  work: Timeline,
+  recovery: Recovery,
+  worked: Int,
+  later: Minute,
+) {
+  require recovery.requires_what_is_owed(rules, shifts.spans, work.spans)
+  require work.holds(worked), worked < later <= worked + rules.minutes
+  require is_too_late(rules, shifts.spans, work.spans, worked) or recovery.required.holds(worked)
+  claim recovery.required.holds(later) or (work.holds(later - 1) and work.holds(later))
+
+  if work.spans.first_where(run => run.from <= worked < run.to) is some(run) {
+    prove not work.holds(run.to) and covers_all(work.spans, worked, run.to)
+    prove is_owed_rest(rules, shifts.spans, work.spans, recovery.required.spans, run.to)
+  }
+}
+
+proof fn protection_ends_with_whole_rests(
+  rules: Rules,
+  shifts: Timeline,
+  work: Timeline,
+  recovery: Recovery,
+) {
+  require recovery.requires_what_is_owed(rules, shifts.spans, work.spans)
+  require recovery.marks_what_is_unrested(rules, shifts.spans, work.spans)
+  require every minute: Minute {
+    if recovery.unrested.holds(minute - 1) { recovery.protects(minute) }
+  }
+
+  claim recovery.ends_with_whole_rests(rules, work.spans)
+
+  prove every end: Minute {
+    if recovery.protects(end - 1) and not recovery.protects(end) {
+      recovery.completes_rest(rules, work.spans, end)
+    }
+  } by {
+    prove recovery.required.holds(end - 1) and not work.holds(end - 1)
+    prove is_owed_rest(
+      rules,
+      shifts.spans,
+      work.spans,
+      recovery.required.spans,
+      end - rules.minutes,
+    )
+    prove covers_all(recovery.required.spans, end - rules.minutes, end)
+    prove every minute in end - rules.minutes..end { not work.holds(minute) } by {
+      if work.holds(minute) {
+        work_is_followed_by_rest(rules, shifts, work, recovery, minute, end)
+      }
+    }
+  }
+}
+
+proof fn protection_has_an_end(recovery: Recovery, from: Int, to: Int) {
+  require from <= to, recovery.protects(from), not recovery.protects(to)
+  decreases to - from
+  claim any end in from + 1..=to { recovery.protects(end - 1) and not recovery.protects(end) }
+
+  if not recovery.protects(to - 1) { protection_has_an_end(recovery, from, to - 1) }
+}
+
+proof fn nobody_is_expected_tired(
+  rules: Rules,
+  shifts: Timeline,
+  work: Timeline,
+  recovery: Recovery,
+) {
+  require recovery.requires_what_is_owed(rules, shifts.spans, work.spans)
+  require recovery.marks_what_is_unrested(rules, shifts.spans, work.spans)
+  require recovery.ends_with_whole_rests(rules, work.spans)
+  claim recovery.expects_nobody_tired(rules, shifts.spans, work.spans)
+
+  prove every day: Minute {
+    if starts_tired(rules, shifts.spans, work.spans, day)
+        and was_called(rules, shifts.spans, work.spans, day) {
+      recovery.protects(day)
+    }
+  } by {
+    // If no call came this late, a whole rest would have followed the last one.
+    prove not covers_none(shifts.spans, day - rules.minutes, day)
+      or not covers_none(work.spans, day - rules.minutes, day - rules.minutes + rules.minutes)
+    prove any worked in day - rules.minutes..day {
+      work.holds(worked) and covers_none(shifts.spans, worked, day)
+    }
+
+    prove every worked in day - rules.minutes..day {
+      if work.holds(worked) and covers_none(shifts.spans, worked, day) { recovery.protects(day) }
+    } by {
+      work_is_followed_by_rest(rules, shifts, work, recovery, worked, day)
+    }
+  }
+
+  prove every day: Minute {
+    every expected: Minute {
+      if day <= expected and recovery.protects(day) and not recovery.protects(expected) {
+        any end in day + 1..=expected { recovery.completes_rest(rules, work.spans, end) }
+      }
+    }
+  } by {
+    protection_has_an_end(recovery, day, expected)
+  }
+}
