@@ -36,6 +36,18 @@ spec fn Reaches.of(self, kind: Kind) -> Reach? {
   if kind is :callout { @callout } else { @phone }
 }
 
+// The reach is the furthest of this kind's minimums and of the calls that are `done`.
+spec fn Reaches.is_right(self, kind: Kind, groups: [Group], done: [Call]) -> Bool {
+  reach = @of(kind) else return every call in done { call.kind != kind }
+  (every call in done {
+    if call.kind == kind { call.span.to < reach.until }
+  })
+    and ((any call in done { call.kind == kind and call.span.to + 1 == reach.until })
+      or any each in groups {
+        each.kind == kind and each.start + each.minimum_minutes == reach.until
+      })
+}
+
 // Any call joins a callout's group, but a callout never joins a phone call's. If it did, a nurse
 // would lose the larger minimum by giving advice first.
 fn Reaches.group_for(self, call: Call) -> Size? {
@@ -64,10 +76,48 @@ pub spec fn minimums_are_apart(groups: [Group]) -> Bool {
   }
 }
 
+// Whether a call of this kind that begins at `start` comes under an earlier call or minimum, of the
+// kind `cover`. A callout counts as earlier than phone advice that begins in the same minute.
+spec fn comes_under(kind: Kind, start: Int, cover: Kind, from: Int, until: Int) -> Bool {
+  start < until and if cover == kind { from < start } else { cover is :callout and from <= start }
+}
+
+// It begins in a minimum that covers it, or during or straight after a call that does.
+spec fn is_covered(kind: Kind, start: Int, groups: [Group], calls: [Call]) -> Bool {
+  (any each in groups {
+    comes_under(kind, start, each.kind, each.start, each.start + each.minimum_minutes)
+  })
+    or any call in calls {
+      comes_under(kind, start, call.kind, call.span.from, call.span.to + 1)
+    }
+}
+
+// Every call that isn't covered opens a group, and nothing else does.
+pub spec fn open_when_due(groups: [Group], calls: [Call]) -> Bool {
+  (every call in calls {
+    is_covered(call.kind, call.span.from, groups, calls)
+      or any each in groups { each.kind == call.kind and each.start == call.span.from }
+  })
+    and every each in groups {
+      not is_covered(each.kind, each.start, groups, calls)
+        and any call in calls { each.kind == call.kind and each.start == call.span.from }
+    }
+}
+
+// No call is dropped or counted twice.
+pub spec fn list_each_once(groups: [Group], calls: [Call]) -> Bool {
+  every call: Call {
+    groups.sum(each => each.calls.count(other => other == call))
+      == calls.count(other => other == call)
+  }
+}
+
 // The calls may overlap, and be in any order. One that begins while the nurse is `at_work` starts
 // no minimum.
 pub fn group(minimums: Minimums, calls: [Call], at_work: Timeline) -> List<Group> {
   claim minimums_are_apart(result)
+  claim open_when_due(result, calls)
+  claim list_each_once(result, calls)
 
   // The groups are in order of time.
   claim every later in 0..result.size {
@@ -77,12 +127,6 @@ pub fn group(minimums: Minimums, calls: [Call], at_work: Timeline) -> List<Group
   // A group that began away from work has the agreement's whole minimum.
   claim every each in result {
     each.minimum_minutes == if at_work.holds(each.start) { 0 } else { minimums.of(each.kind) }
-  }
-
-  // No call is dropped or counted twice.
-  claim every call: Call {
-    result.sum(each => each.calls.count(other => other == call))
-      == calls.count(other => other == call)
   }
 
   var groups = List<Group>(), reaches = Reaches {}
@@ -104,6 +148,30 @@ pub fn group(minimums: Minimums, calls: [Call], at_work: Timeline) -> List<Group
     invariant every wanted: Call {
       groups.sum(each => each.calls.count(other => other == wanted))
         == sorted[..at].count(other => other == wanted)
+    }
+
+    invariant every kind: Kind { reaches.is_right(kind, groups, sorted[..at]) }
+    invariant every done in sorted[..at] {
+      is_covered(done.kind, done.span.from, groups, sorted)
+        or any each in groups { each.kind == done.kind and each.start == done.span.from }
+    }
+
+    invariant every each in groups {
+      any done in sorted[..at] { each.kind == done.kind and each.start == done.span.from }
+    }
+
+    invariant every each in groups {
+      every other in sorted {
+        not comes_under(each.kind, each.start, other.kind, other.span.from, other.span.to + 1)
+      }
+    }
+
+    prove reaches.is_right(:callout, groups, sorted[..at])
+      and reaches.is_right(:phone, groups, sorted[..at])
+    prove every done in sorted[..at] { done.span.from <= call.span.from }
+    prove every next in sorted[at..] {
+      call.span.from < next.span.from
+        or (call.span.from == next.span.from and (call.kind is :callout or next.kind is :phone))
     }
 
     // A call that begins just as this one ends is the same stretch of work, so it's in reach too.
