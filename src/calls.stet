@@ -29,6 +29,12 @@ pub fn Group.minimum(self) -> Span? {
 // A call that begins before `until` joins the group with this index.
 data Reach { group: Size, until: Minute }
 
+spec fn Reach.comes_from(self, groups: [Group]) -> Bool {
+  groups.get(@group) is some(joined)
+    and (@until == joined.start + joined.minimum_minutes
+      or any call in joined.calls { @until == call.span.to + 1 })
+}
+
 // How far the calls so far reach, for each kind.
 data Reaches { callout: Reach? = none, phone: Reach? = none }
 
@@ -112,12 +118,28 @@ pub spec fn list_each_once(groups: [Group], calls: [Call]) -> Bool {
   }
 }
 
+// The first call is the one that opened the group. Each of the others begins in its minimum, or
+// during or straight after a call that's listed before it. A phone call's group has no callouts.
+pub spec fn Group.belongs_together(self) -> Bool {
+  @calls.first() is some(first)
+    and first.kind == @kind
+    and first.span.from == @start
+    and every i in 1..@calls.size {
+      call = @calls[i]
+      (@kind is :callout or call.kind is :phone)
+        and @start <= call.span.from
+        and (call.span.from < @start + @minimum_minutes
+          or any j in 0..i { call.span.from <= @calls[j].span.to })
+    }
+}
+
 // The calls may overlap, and be in any order. One that begins while the nurse is `at_work` starts
 // no minimum.
 pub fn group(minimums: Minimums, calls: [Call], at_work: Timeline) -> List<Group> {
   claim minimums_are_apart(result)
   claim open_when_due(result, calls)
   claim list_each_once(result, calls)
+  claim every each in result { each.belongs_together() }
 
   // The groups are in order of time.
   claim every later in 0..result.size {
@@ -150,6 +172,12 @@ pub fn group(minimums: Minimums, calls: [Call], at_work: Timeline) -> List<Group
         == sorted[..at].count(other => other == wanted)
     }
 
+    invariant every each in groups { each.belongs_together() }
+    invariant if reaches.callout is some(reach) {
+      reach.comes_from(groups) and groups[reach.group].kind is :callout
+    }
+
+    invariant if reaches.phone is some(reach) { reach.comes_from(groups) }
     invariant every kind: Kind { reaches.is_right(kind, groups, sorted[..at]) }
     invariant every done in sorted[..at] {
       is_covered(done.kind, done.span.from, groups, sorted)
