@@ -1,10 +1,12 @@
 // The library's entry point. `assess` applies every rule to a roster, and uses no ports.
+part promises
+
 import ./calls { Call }
 import ./clinic
 import ./pay
 import ./rest
 import ./roster { Agreement, Nurse, Problem, Roster }
-import ./timeline { Minute, Timeline, covers }
+import ./timeline { Minute, Span, Timeline, covers }
 
 pub data NurseOutcome {
   name: Text,
@@ -19,67 +21,35 @@ pub data NurseOutcome {
 pub data Outcome { nurses: List<NurseOutcome>, clinic: List<clinic.Staffing> }
 
 pub fn assess(roster: Roster) -> Outcome uses nothing {
+  // Each nurse gets all that promises.stet states.
+  claim if succeeds {
+    result.nurses.size == roster.nurses.size and every i, nurse in roster.nurses {
+      result.nurses[i].keeps_promises(roster.agreement, nurse)
+    }
+  }
+
+  // Each session's shortages and opening time come from counting the nurses who are in the clinic.
+  claim if succeeds {
+    spec in_clinic = result.nurses.map(nurse => nurse.in_clinic)
+    result.clinic.size == roster.clinic.size and every i, staffing in result.clinic {
+      staffing.session == roster.clinic[i]
+        and staffing.lists_shortages(in_clinic)
+        and staffing.opens_when_it_can(in_clinic)
+    }
+  }
+
   roster.check()
   nurses = roster.nurses.map(nurse => assess_nurse(roster.agreement, nurse))
   presence = nurses.map(nurse => nurse.in_clinic)
   Outcome { nurses, clinic: roster.clinic.map(session => clinic.staffing(session, presence)) }
 }
 
-spec fn works(agreement: Agreement, nurse: Nurse, minute: Int) -> Bool {
-  covers(nurse.callouts, minute)
-    or covers(nurse.ordered_in, minute)
-    or (agreement.rest.phone_is_work and covers(nurse.phone, minute))
-}
-
 fn assess_nurse(agreement: Agreement, nurse: Nurse) -> NurseOutcome {
+  claim if succeeds { result.name == nurse.name }
   claim if succeeds { calls.minimums_are_apart(result.groups) }
-
-  // Every scheduled minute in required rest is paid, as lost or at the higher rate.
-  claim if succeeds {
-    every minute: Minute {
-      if covers(nurse.shifts, minute) and result.recovery.required.holds(minute) {
-        result.pay.lost_to_rest.time.holds(minute) != result.pay.higher.time.holds(minute)
-      }
-    }
-  }
-
-  claim if succeeds {
-    pay.is_priced(result.pay.lost_to_rest, result.pay.lost_to_rest.time, nurse.hourly_wage, 1)
-  }
-
-  // No work is done in required rest for less than the higher rate.
-  claim if succeeds {
-    every minute: Minute {
-      spec is_working = works(agreement, nurse, minute) or result.in_clinic.holds(minute)
-      if is_working and result.recovery.required.holds(minute) {
-        result.pay.higher.time.holds(minute)
-      }
-    }
-  }
-
-  // The higher rate doesn't stop until the nurse is released.
-  claim if succeeds {
-    every minute: Minute {
-      if result.pay.higher.time.holds(minute) and works(agreement, nurse, minute + 1) {
-        result.pay.higher.time.holds(minute + 1)
-      }
-    }
-  }
-
-  claim if succeeds {
-    pay.is_priced(
-      result.pay.higher, result.pay.higher.time, nurse.hourly_wage, agreement.higher_rate,
-    )
-  }
-
-  // A nurse who is resting or on a callout isn't counted in the clinic.
-  claim if succeeds {
-    every minute: Minute {
-      spec is_resting =
-        result.recovery.required.holds(minute) and not covers(nurse.ordered_in, minute)
-      if is_resting or covers(nurse.callouts, minute) { not result.in_clinic.holds(minute) }
-    }
-  }
+  claim if succeeds { result.pays_for_rest(nurse) }
+  claim if succeeds { result.pays_higher_rate(agreement, nurse) }
+  claim if succeeds { result.is_in_clinic_when_working(nurse) }
 
   shifts = Timeline.of(nurse.shifts)
   on_callout = Timeline.of(nurse.callouts)
