@@ -49,6 +49,7 @@ fn assess_nurse(agreement: Agreement, nurse: Nurse) -> NurseOutcome {
   claim if succeeds { calls.minimums_are_apart(result.groups) }
   claim if succeeds { result.pays_for_rest(nurse) }
   claim if succeeds { result.pays_higher_rate(agreement, nurse) }
+  claim if succeeds { result.protects_rest(agreement, nurse) }
   claim if succeeds { result.is_in_clinic_when_working(nurse) }
 
   shifts = Timeline.of(nurse.shifts)
@@ -82,6 +83,15 @@ fn assess_nurse(agreement: Agreement, nurse: Nurse) -> NurseOutcome {
     else fail Problem.pay_too_large(nurse.name)
 
   mornings = rest.mornings(agreement.rest, shifts, work, recovery)
+  proof rest.only_minutes_matter(
+    agreement.rest,
+    shifts,
+    nurse.shifts,
+    work,
+    work_of(agreement, nurse),
+    recovery,
+    mornings,
+  )
   NurseOutcome {
     name: nurse.name,
     groups,

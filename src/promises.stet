@@ -7,6 +7,7 @@ spec fn NurseOutcome.keeps_promises(self, agreement: Agreement, nurse: Nurse) ->
     and calls.minimums_are_apart(@groups)
     and @pays_for_rest(nurse)
     and @pays_higher_rate(agreement, nurse)
+    and @protects_rest(agreement, nurse)
     and @is_in_clinic_when_working(nurse)
 }
 
@@ -41,6 +42,17 @@ spec fn NurseOutcome.pays_higher_rate(self, agreement: Agreement, nurse: Nurse) 
         and (if is_working and @recovery.required.holds(minute) { higher.holds(minute) })
         and (if higher.holds(minute) and covers(work, minute + 1) { higher.holds(minute + 1) })
     }
+}
+
+// Rule 4. This also settles which minutes are required rest or unrested work, for the other rules.
+spec fn NurseOutcome.protects_rest(self, agreement: Agreement, nurse: Nurse) -> Bool {
+  rest.is_judged_rightly(
+    agreement.rest,
+    nurse.shifts,
+    work_of(agreement, nurse),
+    @recovery,
+    @mornings,
+  )
 }
 
 // Rule 6. A nurse who is on shift or ordered in staffs the clinic, unless they're resting or on a

@@ -184,6 +184,21 @@ pub spec fn lists_every_day(rules: Rules, shifts: [Span], listed: [Morning]) -> 
   }) and every i in 1..listed.size { listed[i - 1].shift_starts < listed[i].shift_starts }
 }
 
+pub spec fn is_judged_rightly(
+  rules: Rules,
+  shifts: [Span],
+  work: [Span],
+  recovery: Recovery,
+  listed: [Morning],
+) -> Bool {
+  recovery.requires_what_is_owed(rules, shifts, work)
+    and recovery.marks_what_is_unrested(rules, shifts, work)
+    and recovery.ends_with_whole_rests(rules, work)
+    and recovery.expects_nobody_tired(rules, shifts, work)
+    and lists_every_day(rules, shifts, listed)
+    and every morning in listed { morning.is_right(rules, shifts, work, recovery) }
+}
+
 // The time before a working day in which rest counts. The day begins where the span ends.
 data Night { span: Span, longest_rest: Minutes }
 

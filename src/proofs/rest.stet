@@ -169,3 +169,64 @@ proof fn nobody_is_expected_tired(
     protection_has_an_end(recovery, day, expected)
   }
 }
+
+// What's true of the timelines is true of the roster's own spans, which may overlap or be out of
+// order.
+pub proof fn only_minutes_matter(
+  rules: Rules,
+  shifts: Timeline,
+  given_shifts: [Span],
+  work: Timeline,
+  given_work: [Span],
+  recovery: Recovery,
+  listed: [Morning],
+) {
+  require every minute: Minute { shifts.holds(minute) == covers(given_shifts, minute) }
+  require every minute: Minute { work.holds(minute) == covers(given_work, minute) }
+  require is_judged_rightly(rules, shifts.spans, work.spans, recovery, listed)
+  claim is_judged_rightly(rules, given_shifts, given_work, recovery, listed)
+
+  prove every day: Minute {
+    starts_day(rules, shifts.spans, day) == starts_day(rules, given_shifts, day)
+  }
+
+  prove every day: Minute {
+    was_called(rules, shifts.spans, work.spans, day)
+      == was_called(rules, given_shifts, given_work, day)
+  }
+
+  prove every day: Minute {
+    starts_tired(rules, shifts.spans, work.spans, day)
+      == starts_tired(rules, given_shifts, given_work, day)
+  }
+
+  prove every minute: Minute {
+    is_too_late(rules, shifts.spans, work.spans, minute)
+      == is_too_late(rules, given_shifts, given_work, minute)
+  }
+
+  prove every minute: Minute {
+    is_owed_rest(rules, shifts.spans, work.spans, recovery.required.spans, minute)
+      == is_owed_rest(rules, given_shifts, given_work, recovery.required.spans, minute)
+  }
+
+  prove every end: Minute {
+    recovery.completes_rest(rules, work.spans, end)
+      == recovery.completes_rest(rules, given_work, end)
+  }
+
+  prove recovery.requires_what_is_owed(rules, given_shifts, given_work)
+  prove recovery.marks_what_is_unrested(rules, given_shifts, given_work)
+  prove recovery.expects_nobody_tired(rules, given_shifts, given_work)
+  prove every morning in listed { morning.is_right(rules, given_shifts, given_work, recovery) } by {
+    prove morning.is_right(rules, shifts.spans, work.spans, recovery)
+    prove has_rest(rules, given_shifts, given_work, morning.shift_starts, morning.longest_rest)
+    prove not has_rest(
+      rules,
+      given_shifts,
+      given_work,
+      morning.shift_starts,
+      morning.longest_rest + 1,
+    )
+  }
+}
