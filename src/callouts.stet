@@ -5,7 +5,7 @@ import ./calls { Call }
 import ./clinic
 import ./pay
 import ./rest
-import ./roster { Agreement, Nurse, Problem, Roster }
+import ./roster { Agreement, CallTerms, Nurse, Problem, Roster }
 import ./timeline { Minute, Span, Timeline, covers }
 
 pub data NurseOutcome {
@@ -45,8 +45,11 @@ pub fn assess(roster: Roster) -> Outcome uses nothing {
 }
 
 fn assess_nurse(agreement: Agreement, nurse: Nurse) -> NurseOutcome {
-  claim if succeeds { result.name == nurse.name }
-  claim if succeeds { calls.minimums_are_apart(result.groups) }
+  proved require agreement.has_no_rate_above_higher()
+  claim if succeeds { result.name == nurse.name and result.pay.adds_up() }
+  claim if succeeds { result.groups_calls(agreement, nurse) }
+  claim if succeeds { result.pays_for_calls(agreement, nurse) }
+  claim if succeeds { result.underpays_no_call(agreement, nurse) }
   claim if succeeds { result.pays_for_rest(nurse) }
   claim if succeeds { result.pays_higher_rate(agreement, nurse) }
   claim if succeeds { result.protects_rest(agreement, nurse) }
@@ -103,6 +106,19 @@ fn assess_nurse(agreement: Agreement, nurse: Nurse) -> NurseOutcome {
 }
 
 fn group_calls(agreement: Agreement, nurse: Nurse, at_work: Timeline) -> List<calls.Group> {
+  claim calls.minimums_are_apart(result)
+  claim calls.open_when_due(result, calls_of(nurse))
+    and calls.list_each_once(result, calls_of(nurse))
+  claim every group in result {
+    group.belongs_together()
+      and group.minimum_minutes
+        == if at_work.holds(group.start) {
+          0
+        } else {
+          terms_for(agreement, group.kind).minimum_minutes
+        }
+  }
+
   minimums = calls.Minimums {
     callout: agreement.callout.minimum_minutes,
     phone: agreement.phone.minimum_minutes,
@@ -114,5 +130,7 @@ fn group_calls(agreement: Agreement, nurse: Nurse, at_work: Timeline) -> List<ca
 }
 
 fn minimums_of(groups: [calls.Group], kind: calls.Kind) -> Timeline {
+  claim every minute: Minute { result.holds(minute) == is_in_minimum(groups, kind, minute) }
+
   Timeline.of(groups.filter_map(group => if group.kind == kind { group.minimum() } else { none }))
 }

@@ -76,6 +76,10 @@ pub data Line { time: Timeline, minutes: Minutes, rate: Rate, amount: Money }
 
 pub data Pay { callout: Line, phone: Line, higher: Line, lost_to_rest: Line, total: Money }
 
+pub spec fn Pay.adds_up(self) -> Bool {
+  @total == @callout.amount + @phone.amount + @higher.amount + @lost_to_rest.amount
+}
+
 // Returns none if an amount is too large for Money.
 pub fn price(wage: Wage, rates: Rates, time: PaidTime) -> Pay? {
   // Hours lost to rest are paid at the whole wage, and unrested work at the higher rate.
@@ -83,9 +87,7 @@ pub fn price(wage: Wage, rates: Rates, time: PaidTime) -> Pay? {
   claim if result is some(pay) { is_priced(pay.higher, time.higher, wage, rates.higher) }
   claim if result is some(pay) { is_priced(pay.callout, time.callout, wage, rates.callout) }
   claim if result is some(pay) { is_priced(pay.phone, time.phone, wage, rates.phone) }
-  claim if result is some(pay) {
-    pay.total == pay.callout.amount + pay.phone.amount + pay.higher.amount + pay.lost_to_rest.amount
-  }
+  claim if result is some(pay) { pay.adds_up() }
 
   callout = try line(time.callout, wage, rates.callout)
   phone = try line(time.phone, wage, rates.phone)

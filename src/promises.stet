@@ -4,7 +4,10 @@ part of callouts
 
 spec fn NurseOutcome.keeps_promises(self, agreement: Agreement, nurse: Nurse) -> Bool {
   @name == nurse.name
-    and calls.minimums_are_apart(@groups)
+    and @pay.adds_up()
+    and @groups_calls(agreement, nurse)
+    and @pays_for_calls(agreement, nurse)
+    and @underpays_no_call(agreement, nurse)
     and @pays_for_rest(nurse)
     and @pays_higher_rate(agreement, nurse)
     and @protects_rest(agreement, nurse)
@@ -15,6 +18,82 @@ spec fn NurseOutcome.keeps_promises(self, agreement: Agreement, nurse: Nurse) ->
 spec fn work_of(agreement: Agreement, nurse: Nurse) -> [Span] {
   in_person = nurse.callouts + nurse.ordered_in
   if agreement.rest.phone_is_work { in_person + nurse.phone } else { in_person }
+}
+
+spec fn calls_of(nurse: Nurse) -> [Call] {
+  nurse.callouts.map(span => Call { kind: :callout, span })
+    + nurse.phone.map(span => Call { kind: :phone, span })
+}
+
+spec fn terms_for(agreement: Agreement, kind: calls.Kind) -> CallTerms {
+  if kind is :callout { agreement.callout } else { agreement.phone }
+}
+
+spec fn is_in_minimum(groups: [calls.Group], kind: calls.Kind, minute: Int) -> Bool {
+  any group in groups {
+    group.kind == kind and group.start <= minute < group.start + group.minimum_minutes
+  }
+}
+
+// Rule 1. A call starts the agreement's whole minimum, unless it comes under an earlier call or
+// minimum, or begins while the nurse is at work.
+spec fn NurseOutcome.groups_calls(self, agreement: Agreement, nurse: Nurse) -> Bool {
+  calls.minimums_are_apart(@groups)
+    and calls.open_when_due(@groups, calls_of(nurse))
+    and calls.list_each_once(@groups, calls_of(nurse))
+    and every group in @groups {
+      whole = terms_for(agreement, group.kind).minimum_minutes
+      group.belongs_together()
+        and group.minimum_minutes == if @is_at_work(nurse, group.start) { 0 } else { whole }
+    }
+}
+
+// A call rate is earned in a minimum, and by work outside a shift. Outside a shift, the higher rate
+// replaces it.
+spec fn NurseOutcome.earns(self, nurse: Nurse, kind: calls.Kind, minute: Int) -> Bool {
+  is_guaranteed = is_in_minimum(@groups, kind, minute)
+  if covers(nurse.shifts, minute) { return is_guaranteed }
+  (is_guaranteed or is_worked(nurse, kind, minute)) and not @recovery.unrested.holds(minute)
+}
+
+spec fn is_worked(nurse: Nurse, kind: calls.Kind, minute: Int) -> Bool {
+  if kind is :phone { return covers(nurse.phone, minute) }
+  covers(nurse.callouts, minute) or covers(nurse.ordered_in, minute)
+}
+
+// Rules 1 and 5, of the money. Each line of call pay is for just the minutes that earn its rate,
+// and a minute that earns both gets the better.
+spec fn NurseOutcome.pays_for_calls(self, agreement: Agreement, nurse: Nurse) -> Bool {
+  pay.is_priced(@pay.callout, @pay.callout.time, nurse.hourly_wage, agreement.callout.rate)
+    and pay.is_priced(@pay.phone, @pay.phone.time, nurse.hourly_wage, agreement.phone.rate)
+    and every minute: Minute {
+      earns_callout = @earns(nurse, :callout, minute)
+      is_phone_best = @earns(nurse, :phone, minute)
+        and (not earns_callout or agreement.phone.rate > agreement.callout.rate)
+      @pay.phone.time.holds(minute) == is_phone_best
+        and @pay.callout.time.holds(minute) == (earns_callout and not is_phone_best)
+    }
+}
+
+// Rule 5, from the nurse's side. Each minute of a minimum, and of a call outside a shift, is on a
+// line that pays no less than that kind of call does. No minute is on both lines of call pay.
+spec fn NurseOutcome.underpays_no_call(self, agreement: Agreement, nurse: Nurse) -> Bool {
+  every minute: Minute {
+    not (@pay.callout.time.holds(minute) and @pay.phone.time.holds(minute))
+      and every kind: calls.Kind {
+        least = terms_for(agreement, kind).rate
+        if is_in_minimum(@groups, kind, minute)
+            or (is_worked(nurse, kind, minute) and not covers(nurse.shifts, minute)) {
+          pays(@pay.callout, minute, least)
+            or pays(@pay.phone, minute, least)
+            or pays(@pay.higher, minute, least)
+        }
+      }
+  }
+}
+
+spec fn pays(line: pay.Line, minute: Int, least: pay.Rate) -> Bool {
+  line.time.holds(minute) and line.rate >= least
 }
 
 // Rule 2. Every scheduled minute in required rest is paid, as lost or at the higher rate. No other

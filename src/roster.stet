@@ -49,7 +49,13 @@ pub Problem is Shown {
 // The years 1 to 9998, which can be written as dates in every time zone.
 const calendar = Span { from: -1_035_593_280, to: 4_222_846_080 }
 
+pub spec fn Agreement.has_no_rate_above_higher(self) -> Bool {
+  @higher_rate >= 1 and @higher_rate >= @callout.rate and @higher_rate >= @phone.rate
+}
+
 pub fn Roster.check(self) {
+  claim if succeeds { @agreement.has_no_rate_above_higher() }
+
   // A lower rate would cut the pay of a nurse who works without rest.
   others = [pay.ordinary_rate, @agreement.callout.rate, @agreement.phone.rate]
   if others.any(rate => rate > @agreement.higher_rate) { fail Problem.higher_rate_is_lower }
