@@ -5,7 +5,7 @@ import ./calls { Call }
 import ./clinic
 import ./pay
 import ./rest
-import ./roster { Agreement, CallTerms, Nurse, Problem, Roster }
+import ./roster { Agreement, CallTerms, Nurse, Problem, Roster, calendar }
 import ./timeline { Minute, Span, Timeline, covers }
 
 pub data NurseOutcome {
@@ -38,6 +38,14 @@ pub fn assess(roster: Roster) -> Outcome uses nothing {
     }
   }
 
+  // A valid roster isn't refused, unless a wage is over a million an hour or a rate is over 100.
+  claim if roster.is_valid()
+      and every nurse in roster.nurses { has_credible_pay(roster.agreement, nurse) } {
+    succeeds
+  }
+
+  claim if not roster.is_valid() { fails }
+
   roster.check()
   nurses = roster.nurses.map(nurse => assess_nurse(roster.agreement, nurse))
   presence = nurses.map(nurse => nurse.in_clinic)
@@ -45,7 +53,8 @@ pub fn assess(roster: Roster) -> Outcome uses nothing {
 }
 
 fn assess_nurse(agreement: Agreement, nurse: Nurse) -> NurseOutcome {
-  proved require agreement.has_no_rate_above_higher()
+  proved require agreement.has_no_rate_above_higher(), agreement.has_room_for(nurse)
+  claim if has_credible_pay(agreement, nurse) { succeeds }
   claim if succeeds { result.name == nurse.name and result.pay.adds_up() }
   claim if succeeds { result.groups_calls(agreement, nurse) }
   claim if succeeds { result.pays_for_calls(agreement, nurse) }
@@ -82,8 +91,25 @@ fn assess_nurse(agreement: Agreement, nurse: Nurse) -> NurseOutcome {
     higher: agreement.higher_rate,
   }
 
-  owed = pay.price(nurse.hourly_wage, rates, pay.paid_time(rates, facts))
-    else fail Problem.pay_too_large(nurse.name)
+  time = pay.paid_time(rates, facts)
+  prove every span in nurse.shifts + nurse.callouts + nurse.phone + nurse.ordered_in {
+    calendar.from <= span.from and span.to <= calendar.to
+  }
+
+  prove every call in calls_of(nurse) {
+    calendar.from <= call.span.from
+      and call.span.from + terms_for(agreement, call.kind).minimum_minutes <= calendar.to
+  }
+
+  prove every group in groups {
+    calendar.from <= group.start and group.start + group.minimum_minutes <= calendar.to
+  }
+
+  proof timeline.fits_in(time.callout, calendar)
+  proof timeline.fits_in(time.phone, calendar)
+  proof timeline.fits_in(time.higher, calendar)
+  proof timeline.fits_in(time.lost_to_rest, calendar)
+  owed = pay.price(nurse.hourly_wage, rates, time) else fail Problem.pay_too_large(nurse.name)
 
   mornings = rest.mornings(agreement.rest, shifts, work, recovery)
   proof rest.only_minutes_matter(

@@ -80,6 +80,11 @@ pub spec fn Pay.adds_up(self) -> Bool {
   @total == @callout.amount + @phone.amount + @higher.amount + @lost_to_rest.amount
 }
 
+// Ten thousand years at a hundred times a wage of a million still fit in Money, on all four lines.
+pub spec fn is_sure_to_fit(time: Timeline, wage: Wage, rate: Rate) -> Bool {
+  time.spans.sum(span => span.to - span.from) <= 5_300_000_000 and wage <= 1_000_000 and rate <= 100
+}
+
 // Returns none if an amount is too large for Money.
 pub fn price(wage: Wage, rates: Rates, time: PaidTime) -> Pay? {
   // Hours lost to rest are paid at the whole wage, and unrested work at the higher rate.
@@ -88,6 +93,12 @@ pub fn price(wage: Wage, rates: Rates, time: PaidTime) -> Pay? {
   claim if result is some(pay) { is_priced(pay.callout, time.callout, wage, rates.callout) }
   claim if result is some(pay) { is_priced(pay.phone, time.phone, wage, rates.phone) }
   claim if result is some(pay) { pay.adds_up() }
+  claim if is_sure_to_fit(time.callout, wage, rates.callout)
+      and is_sure_to_fit(time.phone, wage, rates.phone)
+      and is_sure_to_fit(time.higher, wage, rates.higher)
+      and is_sure_to_fit(time.lost_to_rest, wage, 1) {
+    result is not none
+  }
 
   callout = try line(time.callout, wage, rates.callout)
   phone = try line(time.phone, wage, rates.phone)
@@ -111,6 +122,9 @@ pub spec fn is_priced(paid: Line, time: Timeline, wage: Wage, rate: Rate) -> Boo
 
 fn line(time: Timeline, wage: Wage, rate: Rate) -> Line? {
   claim if result is some(paid) { is_priced(paid, time, wage, rate) }
+  claim if is_sure_to_fit(time, wage, rate) {
+    result is some(paid) and 0 <= paid.amount.units < 1 << 60
+  }
 
   minutes = time.minutes()
   weighted_minutes = try rate.units.checked_mul(minutes)

@@ -151,3 +151,8 @@ spec fn NurseOutcome.is_at_work(self, nurse: Nurse, minute: Int) -> Bool {
   covers(nurse.ordered_in, minute)
     or (covers(nurse.shifts, minute) and not @recovery.protects(minute))
 }
+
+// Within these limits, no pay is too large to work out. Above them, it may be.
+spec fn has_credible_pay(agreement: Agreement, nurse: Nurse) -> Bool {
+  nurse.hourly_wage <= 1_000_000 and agreement.higher_rate <= 100
+}

@@ -47,21 +47,45 @@ pub Problem is Shown {
 }
 
 // The years 1 to 9998, which can be written as dates in every time zone.
-const calendar = Span { from: -1_035_593_280, to: 4_222_846_080 }
+pub const calendar = Span { from: -1_035_593_280, to: 4_222_846_080 }
 
 pub spec fn Agreement.has_no_rate_above_higher(self) -> Bool {
   @higher_rate >= 1 and @higher_rate >= @callout.rate and @higher_rate >= @phone.rate
 }
 
+// The nurse's times are far enough inside the calendar to leave room for any window or minimum.
+pub spec fn Agreement.has_room_for(self, nurse: Nurse) -> Bool {
+  every span in nurse.shifts + nurse.callouts + nurse.phone + nurse.ordered_in {
+    room = min(span.from - calendar.from, calendar.to - span.to)
+    @rest.window_minutes <= room
+      and @callout.minimum_minutes <= room
+      and @phone.minimum_minutes <= room
+  }
+}
+
+pub spec fn Roster.is_valid(self) -> Bool {
+  @agreement.has_no_rate_above_higher() and every j, nurse in @nurses {
+    @agreement.has_room_for(nurse) and every i in 0..j { @nurses[i].name != nurse.name }
+  }
+}
+
 pub fn Roster.check(self) {
-  claim if succeeds { @agreement.has_no_rate_above_higher() }
+  claim succeeds == @is_valid()
 
   // A lower rate would cut the pay of a nurse who works without rest.
   others = [pay.ordinary_rate, @agreement.callout.rate, @agreement.phone.rate]
   if others.any(rate => rate > @agreement.higher_rate) { fail Problem.higher_rate_is_lower }
 
   var names = Set<Text>()
-  for nurse in @nurses {
+  for at, nurse in @nurses {
+    invariant every name: Text {
+      names.has(name) == any i in 0..at { @nurses[i].name == name }
+    }
+
+    invariant every j in 0..at {
+      @agreement.has_room_for(@nurses[j]) and every i in 0..j { @nurses[i].name != @nurses[j].name }
+    }
+
     // A nurse who was listed twice would get two minimums, and count as two in the clinic.
     if names.has(nurse.name) { fail Problem.repeated_name(nurse.name) }
     names.add(nurse.name)

@@ -177,3 +177,23 @@ pub fn Timeline.has(self, minute: Minute) -> Bool {
 }
 
 pub fn Timeline.minutes(self) -> Int { @spans.sum(span => span.minutes()) }
+
+proof fn is_no_longer_than(spans: [Span], from: Int, to: Int) {
+  require from <= to, are_apart(spans), every span in spans { from <= span.from and span.to <= to }
+  claim spans.sum(span => span.to - span.from) <= to - from
+
+  if spans.last() is some(last) { is_no_longer_than(spans[..spans.size - 1], from, last.from) }
+}
+
+// A set has no more minutes than a window that it lies in.
+pub proof fn fits_in(set: Timeline, window: Span) {
+  require every minute: Minute {
+    if set.holds(minute) { window.from <= minute < window.to }
+  }
+
+  claim set.spans.sum(span => span.to - span.from) <= window.to - window.from
+
+  prove every run in set.spans { set.holds(run.from) and set.holds(run.to - 1) }
+
+  is_no_longer_than(set.spans, window.from, window.to)
+}
