@@ -51,6 +51,19 @@ test "a mistake in the roster exits with 1, and a missing file with 2" with scen
   })
 }
 
+test "clinic hours that can't be shown as given are refused" with scenarios {
+  with_tool(() => {
+    refusal = CommandResult {
+      exit_code: 1,
+      stderr: "callouts: the clinic's hours go outside the years 1 to 9998\n",
+    }
+
+    expect run_edited("2027-01-08 12:00", "9999-12-31 23:59") == refusal
+    expect run_edited(`  { "from": "2027-01-08 08:30"`, `{ "from": "0000-01-01 00:00+23:00"`)
+      == refusal
+  })
+}
+
 // Changes one byte of the example, or truncates it there.
 test "damaged input is reported on or refused, without a panic" (position: u16, new_byte: u8?) {
   var input = copy example

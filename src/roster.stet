@@ -31,6 +31,7 @@ pub type Problem =
   | higher_rate_is_lower
   | repeated_name(Text)
   | outside_calendar(Text)
+  | clinic_outside_calendar
   | pay_too_large(Text)
 
 pub Problem is Shown {
@@ -41,6 +42,7 @@ pub Problem is Shown {
       :repeated_name(name) => "two nurses are named {name}"
       :outside_calendar(name) =>
         "{name}'s times, with their rest and minimums, go outside the years 1 to 9998"
+      :clinic_outside_calendar => "the clinic's hours go outside the years 1 to 9998"
       :pay_too_large(name) => "{name}'s pay is too large to work out"
     }
   }
@@ -64,9 +66,13 @@ pub spec fn Agreement.has_room_for(self, nurse: Nurse) -> Bool {
 }
 
 pub spec fn Roster.is_valid(self) -> Bool {
-  @agreement.has_no_rate_above_higher() and every j, nurse in @nurses {
-    @agreement.has_room_for(nurse) and every i in 0..j { @nurses[i].name != nurse.name }
-  }
+  @agreement.has_no_rate_above_higher()
+    and (every session in @clinic {
+      calendar.from <= session.hours.from and session.hours.to <= calendar.to
+    })
+    and every j, nurse in @nurses {
+      @agreement.has_room_for(nurse) and every i in 0..j { @nurses[i].name != nurse.name }
+    }
 }
 
 pub fn Roster.check(self) {
@@ -75,6 +81,10 @@ pub fn Roster.check(self) {
   // A lower rate would cut the pay of a nurse who works without rest.
   others = [pay.ordinary_rate, @agreement.callout.rate, @agreement.phone.rate]
   if others.any(rate => rate > @agreement.higher_rate) { fail Problem.higher_rate_is_lower }
+
+  if @clinic.any(session => session.hours.from < calendar.from or session.hours.to > calendar.to) {
+    fail Problem.clinic_outside_calendar
+  }
 
   var names = Set<Text>()
   for at, nurse in @nurses {
