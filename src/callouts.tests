@@ -73,3 +73,25 @@ test "any roster is assessed or refused, without a panic" (roster: Roster) {
   outcome = assess(roster) catch _ { return }
   expect outcome.nurses.map(nurse => nurse.name) == roster.nurses.map(nurse => nurse.name)
 }
+
+// The claims are about calls that return, so this looks for an overflow at their limits.
+test "the longest and dearest roster that's promised an answer gets one" {
+  from = calendar.from + 660
+  to = calendar.to - 660
+  nurse = Nurse {
+    name: "Ann",
+    hourly_wage: 1_000_000,
+    shifts: [Span { from: from + 480, to }],
+    callouts: [Span { from, to }],
+  }
+
+  agreement = Agreement { ..usual, higher_rate: 100 }
+  found = alone(nurse, agreement).nurses[0]
+  expect found.mornings[0].verdict == :protected_until(to + 480)
+  expect found.pay.higher.amount.units == (to - from - 480) / 60 * 100_000_000 * 100
+
+  longer = each(Span { from: from - 1, to }, Span { from, to: to + 1 })
+  expect alone(Nurse { ..nurse, callouts: [longer] }, agreement) fails Problem.outside_calendar(
+    "Ann"
+  )
+}

@@ -3,6 +3,8 @@ import server/scenarios { CommandResult, run_command, start_command }
 
 const example: [u8] = embed "../examples/night.json"
 const example_report: [u8] = embed "../examples/night.txt"
+const two_days: [u8] = embed "../examples/two-days.json"
+const two_days_report: [u8] = embed "../examples/two-days.txt"
 
 fn text_of(bytes: [u8]) -> Text { bytes.utf8() else panic("the examples are text") }
 
@@ -19,6 +21,13 @@ test "the example, from a file or from standard input" with scenarios {
     expected = CommandResult { stdout: text_of(example_report) }
     expect run_command("in") == expected
     expect run_command(each("", "-"), input: text_of(example)) == expected
+  })
+}
+
+test "a clock change, a short turnaround, a split shift and calls with no minimum" with scenarios {
+  with_tool(() => {
+    expect run_command("", input: text_of(two_days))
+      == CommandResult { stdout: text_of(two_days_report) }
   })
 }
 
@@ -48,6 +57,27 @@ test "a mistake in the roster exits with 1, and a missing file with 2" with scen
 
     expect run_command("x")
       == CommandResult { exit_code: 2, stderr: "callouts: \"x\": no such file or folder\n" }
+  })
+}
+
+test "a roster that can't be priced is refused, with the reason" with scenarios {
+  with_tool(() => {
+    (before, after, reason) = each(
+      (
+        `"higher_rate": 2`,
+        `"higher_rate": 1`,
+        "higher_rate can't be less than 1, the callout rate or the phone rate",
+      ),
+      (
+        "2027-01-08 13:00",
+        "9999-01-08 13:00",
+        "Marc's times, with their rest and minimums, go outside the years 1 to 9998",
+      ),
+      (`"higher_rate": 2`, `"higher_rate": 900000000000000`, "Marc's pay is too large to work out"),
+    )
+
+    expect run_edited(before, after)
+      == CommandResult { exit_code: 1, stderr: "callouts: {reason}\n" }
   })
 }
 

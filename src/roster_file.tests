@@ -1,3 +1,5 @@
+import ./samples { Sketch, spans_of }
+
 const example: [u8] = embed "../examples/night.json"
 
 fn mistake_after(before: Str, after: Str) -> Text {
@@ -25,4 +27,65 @@ test "a mistake is refused, with its place" {
   expect mistake_after("240", "-1") == "agreement.callout.minimum_minutes: must be at least 0"
   expect mistake_after(`"opens_with": 1`, `"opens_with": 3`)
     == "clinic[0]: opens_with can't be more than needs"
+}
+
+test "a number is refused, and not rounded, if it's out of range or has too many places" {
+  expect mistake_after("55.5", "55.50001")
+    == "nurses[1].hourly_wage: must have at most 4 digits after the point"
+  expect mistake_after("1.5", "1.505")
+    == "agreement.callout.rate: must have at most 2 digits after the point"
+  expect mistake_after("1.5", "0") == "agreement.callout.rate: must be more than 0"
+  expect mistake_after("480", "0") == "agreement.rest: minutes must be at least 1"
+  expect mistake_after("660", `660, "break_minutes": 480`)
+    == "agreement.rest: break_minutes must be less than minutes"
+}
+
+test "a span with no length, or a second list of callouts, is refused" {
+  expect mistake_after("07 22:20", "07 22:10") == "nurses[0].phone[0]: must end after it begins"
+  expect mistake_after(`"phone": [`, `"callouts": [`) == "nurses[0].callouts: appears twice"
+}
+
+// 2027-01-08 00:00 in Iqaluit, which is 05:00 UTC.
+const midnight = 20_826 * 24 * 60 + 5 * 60
+
+fn written(sketches: [Sketch]) -> List<Times> {
+  spans_of(sketches).map(span => Times { from: time_text(span.from), to: time_text(span.to) })
+}
+
+fn time_text(minute: Int) -> Text {
+  "2027-01-08 {(minute / 60).zero_pad(2)}:{(minute % 60).zero_pad(2)}"
+}
+
+fn meant(sketches: [Sketch]) -> List<Span> {
+  spans_of(sketches).map(span => Span { from: midnight + span.from, to: midnight + span.to })
+}
+
+// The proofs start from the Roster, so they wouldn't notice a call that was lost on the way to it.
+test "every span reaches the library, in its own list and at its own time" (
+  hourly_wage: pay.Wage,
+  shifts: List<Sketch>,
+  callouts: List<Sketch>,
+  phone: List<Sketch>,
+  ordered_in: List<Sketch>,
+) {
+  nurse = Nurse {
+    name: "Ann",
+    hourly_wage,
+    shifts: written(shifts),
+    callouts: written(callouts),
+    phone: written(phone),
+    ordered_in: written(ordered_in),
+  }
+
+  document = Document { ..json.decode<Document>(example), nurses: [nurse] }
+  expect read(json.encode(document)).roster.nurses == [
+    roster.Nurse {
+      name: "Ann",
+      hourly_wage,
+      shifts: meant(shifts),
+      callouts: meant(callouts),
+      phone: meant(phone),
+      ordered_in: meant(ordered_in),
+    },
+  ]
 }
