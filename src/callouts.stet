@@ -92,6 +92,8 @@ fn assess_nurse(agreement: Agreement, nurse: Nurse) -> NurseOutcome {
   }
 
   time = pay.paid_time(rates, facts)
+
+  // All the paid time is in the calendar, which limits what it can come to.
   prove every span in nurse.shifts + nurse.callouts + nurse.phone + nurse.ordered_in {
     calendar.from <= span.from and span.to <= calendar.to
   }
@@ -121,6 +123,7 @@ fn assess_nurse(agreement: Agreement, nurse: Nurse) -> NurseOutcome {
     recovery,
     mornings,
   )
+
   NurseOutcome {
     name: nurse.name,
     groups,

@@ -215,5 +215,9 @@ pub fn group(minimums: Minimums, calls: [Call], at_work: Timeline) -> List<Group
     }
   }
 
+  // Sorting the calls doesn't change which are covered.
+  prove every call in calls { sorted.has(call) }
+  prove every call in sorted { calls.has(call) }
+  prove every each in groups { not is_covered(each.kind, each.start, groups, calls) }
   groups
 }

@@ -78,7 +78,6 @@ fn levels(hours: Span, presence: [Timeline]) -> List<Level> {
   var present = 0, changes = Map<Minute, Int>()
   for counted, nurse in presence {
     invariant present == head_count(presence[..counted], hours.from)
-    invariant every minute, _ in changes { hours.from < minute < hours.to }
     invariant every minute in hours.from + 1..hours.to {
       (changes.get(minute) else 0) == change_at(presence[..counted], minute)
     }
@@ -104,10 +103,6 @@ fn levels(hours: Span, presence: [Timeline]) -> List<Level> {
   sorted = changes.entry_list().sorted_by(entry => entry.key)
   prove every change in sorted {
     hours.from < change.key < hours.to and change.value == change_at(presence, change.key)
-  }
-
-  prove every j in 0..sorted.size {
-    every i in 0..j { sorted[i].key < sorted[j].key }
   }
 
   prove every minute in hours.from + 1..hours.to {

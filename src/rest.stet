@@ -226,8 +226,6 @@ fn nights(rules: Rules, shifts: Timeline, work: Timeline) -> List<Night> {
   var found = List<Night>()
   for index, shift in shifts.spans {
     invariant every night in found { index > 0 and night.span.to <= shifts.spans[index - 1].from }
-    invariant every i in 1..found.size { found[i - 1].span.to < found[i].span.to }
-    invariant every night in found { night.is_right(rules, shifts.spans, work.spans) }
     invariant every done in shifts.spans[..index] {
       if starts_day(rules, shifts.spans, done.from) {
         any night in found { night.span.to == done.from }
@@ -243,19 +241,7 @@ fn nights(rules: Rules, shifts: Timeline, work: Timeline) -> List<Night> {
     }
 
     span = Span { from, to: shift.from }
-    night = Night { span, longest_rest: work.longest_gap(span) }
-    prove starts_day(rules, shifts.spans, shift.from)
-    prove covers_none(shifts.spans, from, shift.from)
-    prove has_rest(rules, shifts.spans, work.spans, shift.from, night.longest_rest)
-    prove not has_rest(rules, shifts.spans, work.spans, shift.from, night.longest_rest + 1)
-    prove night.is_right(rules, shifts.spans, work.spans)
-    found.push(night)
-  }
-
-  prove every day: Minute {
-    if starts_day(rules, shifts.spans, day) {
-      not shifts.holds(day - 1) and any shift in shifts.spans { shift.from == day }
-    }
+    found.push(Night { span, longest_rest: work.longest_gap(span) })
   }
 
   found
@@ -377,7 +363,6 @@ pub fn recover(rules: Rules, shifts: Timeline, work: Timeline) -> Recovery {
       unrested.push(run)
     } else if too_late.overlapping(run).first() is some(night) {
       prove too_late.holds(max(night.from, run.from))
-      prove meets(too_late.spans, run)
 
       // Work that goes on into the day is unrested from the start of the shift.
       if night.to < run.to { unrested.push(Span { from: night.to, to: run.to }) }

@@ -119,14 +119,11 @@ pub fn Timeline.longest_gap(self, window: Span) -> Minutes {
 
   gaps = @gaps(window)
   longest = gaps.spans.map(gap => gap.minutes()).max() else 0
-  prove covers_none(@spans, window.from, window.from + 0)
   prove every gap in gaps.spans { gaps.holds(gap.from) and gaps.holds(gap.to - 1) }
   prove every gap in gaps.spans {
     window.from <= gap.from and gap.to <= window.to and covers_none(@spans, gap.from, gap.to)
   }
 
-  prove every gap in gaps.spans { gap.to - gap.from <= longest }
-  prove longest == 0 or any gap in gaps.spans { gap.to - gap.from == longest }
   prove every from in window.from..window.to {
     every to in from + 1..=window.to {
       if covers_none(@spans, from, to) { to - from <= longest }
@@ -142,7 +139,6 @@ proof fn is_in_one_run(timeline: Timeline, from: Int, to: Int) {
   require from < to, covers_all(timeline.spans, from, to)
   claim any run in timeline.spans { run.from <= from and to <= run.to }
 
-  prove timeline.holds(from)
   prove every run in timeline.spans { not timeline.holds(run.to) }
 }
 

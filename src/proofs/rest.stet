@@ -23,14 +23,6 @@ proof fn too_late_ends_at_tired_days(
     if work.holds(day - 1) {
       starts_tired(rules, shifts.spans, work.spans, day) == ends_at(too_late, day)
     }
-  } by {
-    prove if starts_tired(rules, shifts.spans, work.spans, day) {
-      is_too_late(rules, shifts.spans, work.spans, day - 1)
-    }
-
-    prove if starts_tired(rules, shifts.spans, work.spans, day) {
-      not is_too_late(rules, shifts.spans, work.spans, day)
-    }
   }
 }
 
@@ -49,9 +41,6 @@ proof fn releases_are_ends_of_runs(
     if meets(too_late.spans, run) or required.holds(run.from) {
       is_owed_rest(rules, shifts.spans, work.spans, required.spans, run.to)
     }
-  } by {
-    prove not work.holds(run.to)
-    prove every minute in run.from..run.to { covers_all(work.spans, minute, run.to) }
   }
 
   claim every release: Minute {
@@ -80,7 +69,6 @@ proof fn work_is_followed_by_rest(
 
   if work.spans.first_where(run => run.from <= worked < run.to) is some(run) {
     prove not work.holds(run.to) and covers_all(work.spans, worked, run.to)
-    prove is_owed_rest(rules, shifts.spans, work.spans, recovery.required.spans, run.to)
   }
 }
 
@@ -103,16 +91,10 @@ proof fn protection_ends_with_whole_rests(
       recovery.completes_rest(rules, work.spans, end)
     }
   } by {
-    prove recovery.required.holds(end - 1) and not work.holds(end - 1)
-    prove is_owed_rest(
-      rules,
-      shifts.spans,
-      work.spans,
-      recovery.required.spans,
-      end - rules.minutes,
-    )
-    prove covers_all(recovery.required.spans, end - rules.minutes, end)
-    prove every minute in end - rules.minutes..end { not work.holds(minute) } by {
+    // The last release was a whole rest ago, and any work since would have begun another.
+    spec release = end - rules.minutes
+    prove is_owed_rest(rules, shifts.spans, work.spans, recovery.required.spans, release)
+    prove every minute in release..end { not work.holds(minute) } by {
       if work.holds(minute) {
         work_is_followed_by_rest(rules, shifts, work, recovery, minute, end)
       }
@@ -148,9 +130,6 @@ proof fn nobody_is_expected_tired(
     // If no call came this late, a whole rest would have followed the last one.
     prove not covers_none(shifts.spans, day - rules.minutes, day)
       or not covers_none(work.spans, day - rules.minutes, day - rules.minutes + rules.minutes)
-    prove any worked in day - rules.minutes..day {
-      work.holds(worked) and covers_none(shifts.spans, worked, day)
-    }
 
     prove every worked in day - rules.minutes..day {
       if work.holds(worked) and covers_none(shifts.spans, worked, day) { recovery.protects(day) }
@@ -215,12 +194,8 @@ pub proof fn only_minutes_matter(
       == recovery.completes_rest(rules, given_work, end)
   }
 
-  prove recovery.requires_what_is_owed(rules, given_shifts, given_work)
-  prove recovery.marks_what_is_unrested(rules, given_shifts, given_work)
-  prove recovery.expects_nobody_tired(rules, given_shifts, given_work)
   prove every morning in listed { morning.is_right(rules, given_shifts, given_work, recovery) } by {
     prove morning.is_right(rules, shifts.spans, work.spans, recovery)
-    prove has_rest(rules, given_shifts, given_work, morning.shift_starts, morning.longest_rest)
     prove not has_rest(
       rules,
       given_shifts,
