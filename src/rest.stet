@@ -1,5 +1,5 @@
 // Decides whether a nurse got enough unbroken rest, and what's owed if not.
-part proofs/rest
+part rest_promises, proofs/rest
 
 import json { Json }
 import ./timeline { Minute, Minutes, Span, Timeline, covers, covers_all, covers_none }
@@ -37,167 +37,6 @@ pub data Recovery {
 
 // The minutes in which the nurse isn't expected at work for ordinary pay.
 pub fn Recovery.protected(self) -> Timeline { @required.plus(@unrested) }
-
-// The claims' terms, which say minute by minute what the rules mean. `work` is all the work that
-// breaks rest, apart from the shifts.
-
-pub spec fn starts_day(rules: Rules, shifts: [Span], minute: Int) -> Bool {
-  covers(shifts, minute) and covers_none(shifts, minute - rules.break_minutes - 1, minute)
-}
-
-// The night before this day has `length` unbroken minutes without work.
-pub spec fn has_rest(rules: Rules, shifts: [Span], work: [Span], day: Int, length: Int) -> Bool {
-  any from in day - rules.window_minutes..=day - length {
-    covers_none(shifts, from, day) and covers_none(work, from, from + length)
-  }
-}
-
-pub spec fn starts_tired(rules: Rules, shifts: [Span], work: [Span], day: Int) -> Bool {
-  starts_day(rules, shifts, day) and not has_rest(rules, shifts, work, day, rules.minutes)
-}
-
-// The next day starts without enough rest, and a whole rest no longer fits after this minute.
-pub spec fn is_too_late(rules: Rules, shifts: [Span], work: [Span], minute: Int) -> Bool {
-  any day in minute + 1..=minute + rules.minutes {
-    starts_tired(rules, shifts, work, day) and covers_none(shifts, minute, day)
-  }
-}
-
-// The nurse is released now, from work that came too late to recover or met required rest.
-pub spec fn is_owed_rest(
-  rules: Rules,
-  shifts: [Span],
-  work: [Span],
-  required: [Span],
-  release: Int,
-) -> Bool {
-  not covers(work, release) and any worked: Minute {
-    worked < release
-      and covers_all(work, worked, release)
-      and (is_too_late(rules, shifts, work, worked) or covers(required, worked))
-  }
-}
-
-// Rest is required for a whole rest after each such release, and at no other time. This looks only
-// at earlier required minutes, so just one answer meets it.
-pub spec fn Recovery.requires_what_is_owed(
-  self,
-  rules: Rules,
-  shifts: [Span],
-  work: [Span],
-) -> Bool {
-  every minute: Minute {
-    @required.holds(minute) == any release in minute - rules.minutes + 1..=minute {
-      is_owed_rest(rules, shifts, work, @required.spans, release)
-    }
-  }
-}
-
-// Work is unrested from when it meets required rest, or runs on into a day that starts without
-// enough, until the release. No other work is.
-pub spec fn Recovery.marks_what_is_unrested(
-  self,
-  rules: Rules,
-  shifts: [Span],
-  work: [Span],
-) -> Bool {
-  every minute: Minute {
-    runs_into_day = covers(work, minute - 1) and starts_tired(rules, shifts, work, minute)
-    @unrested.holds(minute)
-      == (covers(work, minute)
-        and (@required.holds(minute) or runs_into_day or @unrested.holds(minute - 1)))
-  }
-}
-
-pub spec fn Recovery.protects(self, minute: Int) -> Bool {
-  @required.holds(minute) or @unrested.holds(minute)
-}
-
-pub spec fn was_called(rules: Rules, shifts: [Span], work: [Span], day: Int) -> Bool {
-  any minute in day - rules.window_minutes..day {
-    covers(work, minute) and covers_none(shifts, minute, day)
-  }
-}
-
-// A whole rest ends at `end`, in which the nurse did no work and was excused from any shift.
-pub spec fn Recovery.completes_rest(self, rules: Rules, work: [Span], end: Int) -> Bool {
-  covers_none(work, end - rules.minutes, end)
-    and covers_all(@required.spans, end - rules.minutes, end)
-}
-
-pub spec fn Recovery.ends_with_whole_rests(self, rules: Rules, work: [Span]) -> Bool {
-  every end: Minute {
-    if @protects(end - 1) and not @protects(end) { @completes_rest(rules, work, end) }
-  }
-}
-
-// The harm that the rules are there to stop. After a night with calls and too little rest, there's
-// no minute at which the nurse can be expected until they've had a whole rest.
-pub spec fn Recovery.expects_nobody_tired(
-  self,
-  rules: Rules,
-  shifts: [Span],
-  work: [Span],
-) -> Bool {
-  every day: Minute {
-    every expected: Minute {
-      if starts_tired(rules, shifts, work, day)
-          and was_called(rules, shifts, work, day)
-          and day <= expected
-          and not @protects(expected) {
-        any end in day + 1..=expected { @completes_rest(rules, work, end) }
-      }
-    }
-  }
-}
-
-// A return time is the first minute that isn't protected, and a whole rest leads up to it.
-pub spec fn Morning.is_right(
-  self,
-  rules: Rules,
-  shifts: [Span],
-  work: [Span],
-  recovery: Recovery,
-) -> Bool {
-  day = @shift_starts
-  is_tired = starts_tired(rules, shifts, work, day)
-  starts_day(rules, shifts, day)
-    and has_rest(rules, shifts, work, day, @longest_rest)
-    and not has_rest(rules, shifts, work, day, @longest_rest + 1)
-    and match @verdict {
-      :rested => not recovery.protects(day) and not is_tired
-      :short_turnaround =>
-        not recovery.protects(day) and is_tired and not was_called(rules, shifts, work, day)
-      :protected_until(back) => day < back
-        and (every minute in day..back { recovery.protects(minute) })
-        and not recovery.protects(back)
-        and recovery.completes_rest(rules, work, back)
-    }
-}
-
-// Each working day is listed once, in order.
-pub spec fn lists_every_day(rules: Rules, shifts: [Span], listed: [Morning]) -> Bool {
-  (every day: Minute {
-    if starts_day(rules, shifts, day) {
-      any morning in listed { morning.shift_starts == day }
-    }
-  }) and every i in 1..listed.size { listed[i - 1].shift_starts < listed[i].shift_starts }
-}
-
-pub spec fn is_judged_rightly(
-  rules: Rules,
-  shifts: [Span],
-  work: [Span],
-  recovery: Recovery,
-  listed: [Morning],
-) -> Bool {
-  recovery.requires_what_is_owed(rules, shifts, work)
-    and recovery.marks_what_is_unrested(rules, shifts, work)
-    and recovery.ends_with_whole_rests(rules, work)
-    and recovery.expects_nobody_tired(rules, shifts, work)
-    and lists_every_day(rules, shifts, listed)
-    and every morning in listed { morning.is_right(rules, shifts, work, recovery) }
-}
 
 // The time before a working day in which rest counts. The day begins where the span ends.
 data Night { span: Span, longest_rest: Minutes }
