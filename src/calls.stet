@@ -215,9 +215,19 @@ pub fn group(minimums: Minimums, calls: [Call], at_work: Timeline) -> List<Group
     }
   }
 
-  // Sorting the calls doesn't change which are covered.
-  prove every call in calls { sorted.has(call) }
-  prove every call in sorted { calls.has(call) }
-  prove every each in groups { not is_covered(each.kind, each.start, groups, calls) }
+  proof order_is_ignored(groups, sorted, calls)
   groups
+}
+
+proof fn order_is_ignored(groups: [Group], sorted: [Call], calls: [Call]) {
+  require every call in calls { sorted.has(call) }, every call in sorted { calls.has(call) }
+  require open_when_due(groups, sorted)
+  claim open_when_due(groups, calls)
+
+  // A call is covered by the same calls in either list.
+  prove every call in calls {
+    if is_covered(call.kind, call.span.from, groups, sorted) {
+      is_covered(call.kind, call.span.from, groups, calls)
+    }
+  }
 }
