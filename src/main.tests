@@ -40,6 +40,19 @@ test "the report says whether the clinic can open" with scenarios {
   })
 }
 
+test "the report shows a single minute, and every stretch of unrested work" with scenarios {
+  with_tool(() => {
+    one_minute = `{ "from": "2027-01-08 08:31", "to": "2027-01-08 08:32" }`
+    twice = run_edited(`"ordered_in": [`, "\"ordered_in\": [{one_minute},").stdout
+    expect twice.starts_with("Clinic 2027-01-08 08:30 to 12:00: opens late, at 2027-01-08 08:31\n")
+    expect twice.contains("  Worked before rest was complete 2027-01-08 08:31 to 08:32\n")
+    expect twice.contains("  Worked before rest was complete 2027-01-08 09:30 to 13:00\n")
+
+    once = run_edited(`"hourly_wage": 60`, "\"hourly_wage\": 0.01, \"ordered_in\": [{one_minute}]")
+    expect once.stdout.contains("  Higher rate  0h01  x 2.00  0.00\n")
+  })
+}
+
 test "a name can't add a line to the report" with scenarios {
   with_tool(() => {
     expect run_edited("Marc", `Marc\nTotal`).stdout.contains("\nMarc\u{FFFD}Total\n")
