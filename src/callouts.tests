@@ -95,3 +95,9 @@ test "the longest and dearest roster that's promised an answer gets one" {
     "Ann"
   )
 }
+
+// The claims about refusals share this constant with the code.
+test "the calendar is the years 1 to 9998" {
+  expect "{Moment.from_seconds(calendar.from * 60)}" == "0001-01-01T00:00:00.000Z"
+  expect "{Moment.from_seconds(calendar.to * 60)}" == "9999-01-01T00:00:00.000Z"
+}
