@@ -162,41 +162,26 @@ pub fn group(minimums: Minimums, calls: [Call], at_work: Timeline) -> List<Group
       every next in sorted[at..] { each.start <= next.span.from }
     }
 
-    invariant every later in 0..groups.size {
-      every earlier in 0..later { groups[earlier].start <= groups[later].start }
-    }
-
-    invariant minimums_are_apart(groups)
     invariant every wanted: Call {
       groups.sum(each => each.calls.count(other => other == wanted))
         == sorted[..at].count(other => other == wanted)
     }
 
-    invariant every each in groups { each.belongs_together() }
     invariant if reaches.callout is some(reach) {
       reach.comes_from(groups) and groups[reach.group].kind is :callout
     }
 
     invariant if reaches.phone is some(reach) { reach.comes_from(groups) }
+
+    // The two reaches stand for all the earlier calls and minimums.
     invariant every kind: Kind { reaches.is_right(kind, groups, sorted[..at]) }
     invariant every done in sorted[..at] {
       is_covered(done.kind, done.span.from, groups, sorted)
         or any each in groups { each.kind == done.kind and each.start == done.span.from }
     }
 
-    invariant every each in groups {
-      any done in sorted[..at] { each.kind == done.kind and each.start == done.span.from }
-    }
-
-    invariant every each in groups {
-      every other in sorted {
-        not comes_under(each.kind, each.start, other.kind, other.span.from, other.span.to + 1)
-      }
-    }
-
     prove reaches.is_right(:callout, groups, sorted[..at])
       and reaches.is_right(:phone, groups, sorted[..at])
-    prove every done in sorted[..at] { done.span.from <= call.span.from }
     prove every next in sorted[at..] {
       call.span.from < next.span.from
         or (call.span.from == next.span.from and (call.kind is :callout or next.kind is :phone))

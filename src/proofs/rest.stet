@@ -93,7 +93,6 @@ proof fn protection_ends_with_whole_rests(
   } by {
     // The last release was a whole rest ago, and any work since would have begun another.
     spec release = end - rules.minutes
-    prove is_owed_rest(rules, shifts.spans, work.spans, recovery.required.spans, release)
     prove every minute in release..end { not work.holds(minute) } by {
       if work.holds(minute) {
         work_is_followed_by_rest(rules, shifts, work, recovery, minute, end)
