@@ -35,7 +35,9 @@ Calls
 - A call that begins while the nurse is at work starts no minimum, and only earns the call rate
   outside the shift. One that wakes a nurse in hours lost to rest does start a minimum.
 - Time `ordered_in` has no minimum. Outside a shift, it's paid at the callout rate or the higher rate.
-- Spans may overlap and come in any order. A minute that could earn both call rates gets the better.
+- Spans may overlap and come in any order. A minute that could earn both call rates gets the better,
+  and counts as callout time if they're equal.
+- With a minimum of 0, that kind of call is paid only as worked.
 
 Rest
 - Exactly the required rest is enough. It's counted from the end of the last scheduled shift at the
@@ -59,5 +61,7 @@ The clinic
 What's refused
 - A higher rate that's below 1 or below either call rate.
 - Two nurses with the same name, a field that isn't known, or a span that doesn't end after it begins.
+- Times that go outside the years 1 to 9998, with a nurse's rest window and minimums on either side.
+- Pay that's too large to work out, which takes a wage over 1,000,000 an hour or a rate over 100.
 - A time that isn't a whole minute, one that the clocks skip, and one that they repeat unless it has
   an offset, as in `2026-11-01 01:30-04:00`.

@@ -58,18 +58,42 @@ pub fn print_pay(json: [u8]) {
 
 ## What's proved, and what's tested
 
-These are proved for every nurse whose pay the library works out:
+These are proved of every answer from `callouts.assess`, in terms of the roster that it was given. The
+exact statements start at `assess` and in [src/promises.stet](src/promises.stet).
 
-- No callout starts a minimum inside another callout's, and no phone call starts one inside any
-  minimum. Grouping never drops or repeats a call.
-- Every scheduled minute in required rest is paid, at the whole wage or else at the higher rate.
-- Work during required rest gets the higher rate, which doesn't stop until the nurse is released. A
-  whole rest is then required again.
-- No minute is paid at both the callout rate and the phone rate.
-- Each line of pay is its minutes at its rate, to the nearest cent, and the total is their sum.
-- A nurse who is resting or on a callout isn't marked as being in the clinic.
+- **Minimums.** No callout starts a minimum inside another callout's, and no phone call starts one
+  inside any. A call starts the agreement's whole minimum unless it begins at work, or comes under
+  an earlier call or minimum as NOTES.md says. No call is dropped or listed twice.
+- **Call pay.** Every minute of a minimum, and of a call outside a shift, is paid at the agreement's
+  rate for that kind of call or a better one. So is time ordered in outside a shift. No other minute
+  gets call pay, and none gets both the callout rate and the phone rate.
+- **Rest.** A whole rest is required after work that comes too late to make up a short night, or that
+  interrupts required rest, and at no other time. After a night with calls, nobody is expected on
+  shift before they've had enough unbroken rest. They can still be ordered in.
+- **Return times.** Each working day is listed with its night's longest rest. A return time is the
+  first minute that isn't protected, and comes straight after a whole unbroken rest.
+- **Rest pay.** Every scheduled minute in required rest is paid, at the whole wage or else at the
+  higher rate. No other minute gets rest pay.
+- **The higher rate** starts when work meets required rest, or runs on into a shift after too short
+  a night, and lasts until the nurse is released. No other minute gets it.
+- **Amounts.** Each line of pay is its minutes at the nurse's wage and that line's rate, to the
+  nearest cent, and the total is their sum.
+- **The clinic.** Its head count is the nurses who are ordered in, or on shift and not protected,
+  leaving out any on a callout. Every short minute is listed with that count, and no other minute
+  is. It opens at the first minute with enough nurses, and is marked closed whenever it has too few.
+- **Refusals.** A roster is refused if its higher rate is too low, a name is repeated, or its times,
+  with room for rest and minimums, go outside the years 1 to 9998. No other roster is refused, as
+  long as wages are at most 1,000,000 an hour and rates at most 100.
 
-These are only tested, against examples and a minute-by-minute model: which nights first make rest
-required, the return times, that every call that's due a minimum gets one and is paid for it, and the
-clinic's head count. Reading the roster, clock changes and the report's text are tested by examples.
-Ten years of nights for twenty nurses take under a second.
+The proofs stop at `assess`, and they take the reading of the spec that NOTES.md gives, open questions
+included. These are only tested:
+
+- Reading the JSON, times on the station's clock, the report's text, the reason given for a refusal,
+  and the exit codes. [A second example](examples/two-days.json) crosses a clock change.
+- That `assess` doesn't crash. Arithmetic and indexes that aren't proved safe are checked at run time,
+  so a slip there would stop the program, and not give a wrong amount.
+- That the calendar's limits, which the proofs take from the code, are the years 1 and 9998.
+- That a shortage is listed as one stretch when one nurse takes over from another.
+
+The whole library is also compared with a minute-by-minute model on 3,000 rosters, with varied wages,
+rates and minimums. Ten years of nights for twenty nurses take under a second.
