@@ -56,6 +56,19 @@ test "phone advice breaks rest unless the agreement says that it isn't work" {
   expect alone(nurse, lenient).nurses[0].pay.total == 30
 }
 
+test "phone advice in hours lost to rest is paid as worked, even past its minimum" {
+  agreement = Agreement {
+    ..usual,
+    phone: CallTerms { minimum_minutes: each(0, 30), rate: 1 },
+    rest: rest.Rules { ..usual.rest, phone_is_work: false },
+  }
+
+  nurse = Nurse { ..ann(), callouts: [between(200, 300)], phone: [between(900, 1030)] }
+  owed = alone(nurse, agreement).nurses[0].pay
+  expect owed.phone.amount == 90
+  expect owed.lost_to_rest.amount == 150
+}
+
 test "a roster that can't be priced is refused" {
   expect alone(ann(), Agreement { ..usual, higher_rate: 1.49 }) fails Problem.higher_rate_is_lower
   expect assess(Roster { agreement: usual, nurses: [ann(), ann()] }) fails Problem.repeated_name(
