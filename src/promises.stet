@@ -75,15 +75,17 @@ spec fn NurseOutcome.pays_for_calls(self, agreement: Agreement, nurse: Nurse) ->
     }
 }
 
-// Rule 5, from the nurse's side. Each minute of a minimum, and of a call outside a shift, is on a
-// line that pays no less than that kind of call does. No minute is on both lines of call pay.
+// Rule 5, from the nurse's side. Each minute of a minimum, and of a call while they aren't expected
+// at work, is on a line that pays no less than that kind of call does. No minute is on both lines
+// of call pay.
 spec fn NurseOutcome.underpays_no_call(self, agreement: Agreement, nurse: Nurse) -> Bool {
   every minute: Minute {
+    is_expected = covers(nurse.shifts, minute) and not @recovery.protects(minute)
     not (@pay.callout.time.holds(minute) and @pay.phone.time.holds(minute))
       and every kind: calls.Kind {
         least = terms_for(agreement, kind).rate
         if is_in_minimum(@groups, kind, minute)
-            or (is_worked(nurse, kind, minute) and not covers(nurse.shifts, minute)) {
+            or (is_worked(nurse, kind, minute) and not is_expected) {
           pays(@pay.callout, minute, least)
             or pays(@pay.phone, minute, least)
             or pays(@pay.higher, minute, least)
