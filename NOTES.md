@@ -50,6 +50,7 @@ Rest
 
 Pay
 - The higher rate replaces the wage during a shift, and the call rate outside one.
+- If `phone_is_work` is false, phone advice in hours lost to rest gets phone pay on top of rest pay.
 - The total leaves out wages for ordinary hours on shift.
 - Each of a nurse's four lines of pay is rounded once, with half a cent going to the nurse.
 - A wage has up to four decimal places, and a rate up to two.

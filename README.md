@@ -64,9 +64,9 @@ exact statements start at `assess` and in [src/promises.stet](src/promises.stet)
 - **Minimums.** No callout starts a minimum inside another callout's, and no phone call starts one
   inside any. A call starts the agreement's whole minimum unless it begins at work, or comes under
   an earlier call or minimum as NOTES.md says. No call is dropped or listed twice.
-- **Call pay.** Every minute of a minimum, and of a call outside a shift, is paid at the agreement's
-  rate for that kind of call or a better one. So is time ordered in outside a shift. No other minute
-  gets call pay, and none gets both the callout rate and the phone rate.
+- **Call pay.** Every minute of a minimum, and of a call outside a shift or in required rest, is paid
+  at the agreement's rate for that kind of call or a better one. So is time ordered in at those
+  times. No other minute gets call pay, and none gets both the callout rate and the phone rate.
 - **Rest.** A whole rest is required after work that comes too late to make up a short night, or that
   interrupts required rest, and at no other time. After a night with calls, nobody is expected on
   shift before they've had enough unbroken rest. They can still be ordered in.

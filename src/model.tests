@@ -118,8 +118,9 @@ fn expect_pay(agreement: Agreement, nurse: Nurse, states: [State], found: callou
     if state.is_unrested and not is_scheduled { continue }
 
     is_in_person = is_in(nurse.callouts + nurse.ordered_in, minute)
-    earns_callout = is_in(callout_minimums, minute) or (is_in_person and not is_scheduled)
-    earns_phone = is_in(phone_minimums, minute) or (is_in(nurse.phone, minute) and not is_scheduled)
+    is_own_time = not is_scheduled or state.is_resting
+    earns_callout = is_in(callout_minimums, minute) or (is_in_person and is_own_time)
+    earns_phone = is_in(phone_minimums, minute) or (is_in(nurse.phone, minute) and is_own_time)
     if earns_phone and (not earns_callout or agreement.phone.rate > agreement.callout.rate) {
       phone.push(minute)
     } else if earns_callout {

@@ -47,7 +47,8 @@ pub fn paid_time(rates: Rates, facts: Facts) -> PaidTime {
       result.callout.holds(minute) or result.phone.holds(minute) or result.higher.holds(minute)
     spec is_worked = facts.in_person.holds(minute) or facts.on_phone.holds(minute)
     spec is_guaranteed = facts.callout_minimums.holds(minute) or facts.phone_minimums.holds(minute)
-    if is_guaranteed or (is_worked and not facts.shifts.holds(minute)) { is_paid }
+    spec is_expected = facts.shifts.holds(minute) and not facts.required_rest.holds(minute)
+    if is_guaranteed or (is_worked and not is_expected) { is_paid }
   }
 
   // No minute is paid at both call rates.
@@ -55,20 +56,21 @@ pub fn paid_time(rates: Rates, facts: Facts) -> PaidTime {
     not (result.callout.holds(minute) and result.phone.holds(minute))
   }
 
-  var callout = call_time(facts, facts.in_person, facts.callout_minimums)
-  var phone = call_time(facts, facts.on_phone, facts.phone_minimums)
+  lost_to_rest = facts.shifts.shared_with(facts.required_rest).minus(facts.unrested)
+  shifts_worked = facts.shifts.minus(lost_to_rest)
+  var callout = call_time(facts, facts.in_person.minus(shifts_worked), facts.callout_minimums)
+  var phone = call_time(facts, facts.on_phone.minus(shifts_worked), facts.phone_minimums)
   if rates.phone > rates.callout {
     callout = callout.minus(phone)
   } else {
     phone = phone.minus(callout)
   }
 
-  lost_to_rest = facts.shifts.shared_with(facts.required_rest).minus(facts.unrested)
   PaidTime { callout, phone, higher: facts.unrested, lost_to_rest }
 }
 
-fn call_time(facts: Facts, worked: Timeline, minimums: Timeline) -> Timeline {
-  worked.minus(facts.shifts).plus(minimums).minus(facts.unrested.minus(facts.shifts))
+fn call_time(facts: Facts, extra_work: Timeline, minimums: Timeline) -> Timeline {
+  extra_work.plus(minimums).minus(facts.unrested.minus(facts.shifts))
 }
 
 // One line of a pay slip.

@@ -48,11 +48,12 @@ spec fn NurseOutcome.groups_calls(self, agreement: Agreement, nurse: Nurse) -> B
     }
 }
 
-// A call rate is earned in a minimum, and by work outside a shift. Outside a shift, the higher rate
-// replaces it.
+// A call rate is earned in a minimum, and by work outside a shift or in hours lost to rest. Outside
+// a shift, the higher rate replaces it.
 spec fn NurseOutcome.earns(self, nurse: Nurse, kind: calls.Kind, minute: Int) -> Bool {
   is_guaranteed = is_in_minimum(@groups, kind, minute)
-  if covers(nurse.shifts, minute) { return is_guaranteed }
+  is_lost = @pay.lost_to_rest.time.holds(minute)
+  if covers(nurse.shifts, minute) and not is_lost { return is_guaranteed }
   (is_guaranteed or is_worked(nurse, kind, minute)) and not @recovery.unrested.holds(minute)
 }
 
