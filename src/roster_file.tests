@@ -45,6 +45,18 @@ test "a span with no length, or a second list of callouts, is refused" {
   expect mistake_after(`"phone": [`, `"callouts": [`) == "nurses[0].callouts: appears twice"
 }
 
+test "an offset that isn't the station's is refused" {
+  expect mistake_after("08 04:00", "08 04:00-04:00")
+    == `nurses[1].callouts[0].to: "2027-01-08 04:00-04:00" has an offset that isn't the station's at that time`
+}
+
+test "the advice for a time that happens twice gives the station's own offsets" {
+  edited = example.replace("Iqaluit", "Cambridge_Bay")
+  expect read(edited.replace("2027-01-08 04:00", "2025-11-02 01:15")) fails Mistake {
+    message: `nurses[1].callouts[0].to: "2025-11-02 01:15" happens twice, because the clocks go back. Write 01:15-06:00 for the first, or 01:15-07:00 for the second`,
+  }
+}
+
 // 2027-01-08 00:00 in Iqaluit, which is 05:00 UTC.
 const midnight = 20_826 * 24 * 60 + 5 * 60
 
