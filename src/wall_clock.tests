@@ -28,3 +28,39 @@ test "a time that's shown reads back" (minute: u32) {
   within_a_century = Int(minute) % 52_000_000
   expect read(iqaluit(), show(iqaluit(), within_a_century)) == within_a_century
 }
+
+// These lie on both sides of UTC. One has no clock changes, and one is off by half an hour.
+const stations: List<Text> = [
+  "America/Nome",
+  "America/Cambridge_Bay",
+  "America/Iqaluit",
+  "America/St_Johns",
+  "America/Nuuk",
+  "Atlantic/Faroe",
+  "Arctic/Longyearbyen",
+  "Asia/Anadyr",
+]
+
+test "with or without an offset, a time is only ever read as what the station's clock shows" {
+  station = tzdata.load(each(stations)) else panic("that's a zone")
+  day = each("2025-01-08", "2025-03-09", "2025-03-30", "2025-07-01", "2025-10-26", "2025-11-02")
+  wall = "{day} {each("01:30", "02:30", "23:30")}"
+
+  // Offsets are whole half hours, so these are all the minutes at which the clock shows that.
+  var shown_at = List<Minute>(), read_as = List<Minute>()
+  for offset in -14 * 60..=14 * 60 by 30 {
+    minute = read(station, "{wall}Z") - offset
+    if station.format("%F %R", Moment.from_seconds(minute * 60)) == wall { shown_at.push(minute) }
+
+    sign = if offset < 0 { "-" } else { "+" }
+    text = "{wall}{sign}{(offset.abs() / 60).zero_pad(2)}:{(offset.abs() % 60).zero_pad(2)}"
+    read_as.push(read(station, text) catch _ { continue })
+  }
+
+  expect read_as == shown_at
+  if shown_at is [only] {
+    expect read(station, wall) == only
+  } else {
+    expect read(station, wall) fails _
+  }
+}
