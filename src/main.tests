@@ -102,8 +102,7 @@ test "clinic hours that can't be shown as given are refused" with scenarios {
     }
 
     expect run_edited("2027-01-08 12:00", "9999-12-31 23:59") == refusal
-    expect run_edited(`  { "from": "2027-01-08 08:30"`, `{ "from": "0000-01-01 00:00+23:00"`)
-      == refusal
+    expect run_edited(`  { "from": "2027-01-08 08:30"`, `{ "from": "0000-01-01 00:00Z"`) == refusal
   })
 }
 

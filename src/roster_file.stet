@@ -88,6 +88,6 @@ fn read_span(station: Zone, place: Str, from_text: Str, to_text: Str) -> Span {
 
 fn read_time(station: Zone, place: Str, text: Str) -> timeline.Minute {
   wall_clock.read(station, text) catch e {
-    fail Mistake { message: "{place}: {json.quote(text)} {e.reason}" }
+    fail Mistake { message: "{place}: {json.quote(text)} {e.text()}" }
   }
 }

@@ -2,11 +2,26 @@
 import zone { Zone }
 import ./timeline { Minute, Span }
 
-pub table BadTime | reason: Str {
-  unreadable      | "isn't a time like 2027-01-08 08:30"
-  has_seconds     | "isn't a whole minute"
-  skipped         | "never happens, because the clocks go forward"
-  repeated        | "happens twice, because the clocks go back. Add its offset, as in 01:30-04:00"
+const with_offset = "%H:%M%:z"
+
+pub type BadTime =
+  | unreadable
+  | has_seconds
+  | skipped
+  // How to write the earlier time, and the later one.
+  | repeated(Text, Text)
+  | wrong_offset
+
+pub BadTime is Shown {
+  fn text(self) -> Text {
+    match self {
+      :unreadable => "isn't a time like 2027-01-08 08:30"
+      :has_seconds => "isn't a whole minute"
+      :skipped => "never happens, because the clocks go forward"
+      :repeated(first, second) => "happens twice, because the clocks go back. Write {first} for the first, or {second} for the second"
+      :wrong_offset => "has an offset that isn't the station's at that time"
+    }
+  }
 }
 
 // Either guess at a time in a clock change could move an hour's pay or rest, so it's refused.
@@ -16,8 +31,15 @@ pub fn read(station: Zone, text: Str) -> Minute {
   parsed = zone.parse_iso8601(text) else fail BadTime.unreadable
   moment = match parsed.moment_in(station) {
     :unique(moment) => moment
-    :ambiguous(_, _) => fail BadTime.repeated
+    :ambiguous(first, second) =>
+      fail BadTime.repeated(station.format(with_offset, first), station.format(with_offset, second))
     :skipped(_, _) => fail BadTime.skipped
+  }
+
+  // Another season's or station's offset would move the time. Only Z plainly means another clock.
+  is_utc = text.upper_ascii().ends_with("Z")
+  if parsed.offset is some(offset) and offset != station.offset_at(moment).seconds and not is_utc {
+    fail BadTime.wrong_offset
   }
 
   if moment.round_down(1m) != moment { fail BadTime.has_seconds }
@@ -42,5 +64,5 @@ fn date(station: Zone, minute: Minute) -> Text {
 fn time_of_day(station: Zone, minute: Minute) -> Text {
   moment = Moment.from_seconds(minute * 60)
   is_repeated = station.to_moment(station.to_local(moment)) is :ambiguous(_, _)
-  station.format(if is_repeated { "%H:%M%:z" } else { "%H:%M" }, moment)
+  station.format(if is_repeated { with_offset } else { "%H:%M" }, moment)
 }

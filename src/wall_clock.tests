@@ -8,7 +8,7 @@ test "a night is an hour shorter when the clocks go forward" {
 }
 
 test "a time that happens twice needs its offset, and is shown with it" {
-  expect read(iqaluit(), "2026-11-01 01:30") fails BadTime.repeated
+  expect read(iqaluit(), "2026-11-01 01:30") fails BadTime.repeated("01:30-04:00", "01:30-05:00")
 
   from = read(iqaluit(), "2026-11-01 01:30-04:00")
   expect show_span(iqaluit(), Span { from, to: from + 60 })
