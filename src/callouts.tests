@@ -82,6 +82,18 @@ test "a roster that can't be priced is refused" {
   expect alone(costly) fails Problem.pay_too_large("Ann")
 }
 
+test "a nurse can't be listed twice by typing their name another way" {
+  again = each("Zoë ", "\u{A0}Zoë", "ZOË", "Zoe\u{308}")
+  nurses: List<Nurse> = [Nurse { ..ann(), name: "Zoë" }, ann(), Nurse { ..ann(), name: again }]
+  expect assess(Roster { agreement: usual, nurses }) fails Problem.repeated_name(again)
+}
+
+test "names that differ by an accent are two nurses, and are kept as typed" {
+  nurses: List<Nurse> = [Nurse { ..ann(), name: "Zoë" }, Nurse { ..ann(), name: "Zoe" }]
+  expect assess(Roster { agreement: usual, nurses }).nurses.map(nurse => nurse.name)
+    == ["Zoë", "Zoe"]
+}
+
 test "any roster is assessed or refused, without a panic" (roster: Roster) {
   outcome = assess(roster) catch _ { return }
   expect outcome.nurses.map(nurse => nurse.name) == roster.nurses.map(nurse => nurse.name)
