@@ -61,7 +61,8 @@ The clinic
 
 What's refused
 - A higher rate that's below 1 or below either call rate.
-- Two nurses with the same name, a field that isn't known, or a span that doesn't end after it begins.
+- Two nurses with the same name, ignoring case, spaces at either end and how an accent was typed.
+- A field that isn't known, or a span that doesn't end after it begins.
 - Times that go outside the years 1 to 9998, with a nurse's rest window and minimums on either side.
 - Pay that's too large to work out, which takes a wage over 1,000,000 an hour or a rate over 100.
 - A time that isn't a whole minute, one that the clocks skip, and one that they repeat unless it has

@@ -1,5 +1,6 @@
 // What the nurse in charge supplies, and the checks that it has to pass.
 import json { Json }
+import unicode { name_key }
 import ./clinic
 import ./pay
 import ./rest
@@ -71,7 +72,8 @@ pub spec fn Roster.is_valid(self) -> Bool {
       calendar.from <= session.hours.from and session.hours.to <= calendar.to
     })
     and every j, nurse in @nurses {
-      @agreement.has_room_for(nurse) and every i in 0..j { @nurses[i].name != nurse.name }
+      @agreement.has_room_for(nurse)
+        and every i in 0..j { name_key(@nurses[i].name) != name_key(nurse.name) }
     }
 }
 
@@ -89,16 +91,16 @@ pub fn Roster.check(self) {
   var names = Set<Text>()
   for at, nurse in @nurses {
     invariant every name: Text {
-      names.has(name) == any i in 0..at { @nurses[i].name == name }
+      names.has(name) == any i in 0..at { name_key(@nurses[i].name) == name }
     }
 
     invariant every j in 0..at {
-      @agreement.has_room_for(@nurses[j]) and every i in 0..j { @nurses[i].name != @nurses[j].name }
+      @agreement.has_room_for(@nurses[j])
+        and every i in 0..j { name_key(@nurses[i].name) != name_key(@nurses[j].name) }
     }
 
     // A nurse who was listed twice would get two minimums, and count as two in the clinic.
-    if names.has(nurse.name) { fail Problem.repeated_name(nurse.name) }
-    names.add(nurse.name)
+    if not names.add(name_key(nurse.name)) { fail Problem.repeated_name(nurse.name) }
 
     spans = nurse.shifts + nurse.callouts + nurse.phone + nurse.ordered_in
     if not spans.all(span => @agreement.fits_calendar(span)) {
