@@ -3,16 +3,26 @@
 ## Open questions about the spec
 
 1. **Does the higher rate cover a second night call, or only the shift?** The spec says "a nurse who
-   works before that rest is complete", so here it covers any work, calls included.
+   works before that rest is complete", so here it covers any work, calls included. But it only
+   applies once rest is required. With 8 hours due before 08:30, a call at 05:00 gets it if the
+   first call ended at 00:31, and not if it ended at 00:30. It could cover both.
 2. **Does a callout start its own minimum inside a phone call's minimum?** Here it does. Otherwise a
    nurse who gave advice and then went in would get less than one who just went in. The minutes
    that the two minimums share are paid once.
 3. **Is a minimum cut short when the next shift begins?** Here it isn't. It's paid in full, on top of
-   the shift's wages or the pay for rest.
+   the shift's wages or the pay for rest. If `phone_is_work` is false, all phone advice in hours lost
+   to rest is paid on top too, even past its minimum.
 4. **When must the unbroken rest fall?** The spec doesn't say, so the agreement gives a window before
    the shift. A window as long as the rest means that the rest has to follow the last call.
 5. **Is rest required when the roster alone leaves too little, with no calls?** Here it isn't. The
    short night is reported, and the shift isn't delayed.
+6. **Do shift hours that were lost to rest count as rest before the next shift?** Here they don't. A
+   nurse who is excused from all of 15:00 to 23:00, and next called at 06:00, is shown with 7 hours of
+   rest, and their morning is delayed and paid. If those hours counted, they'd start on time.
+7. **Should overlapping clinic hours add up their needs?** Here each span is judged alone, so one
+   nurse fully staffs two that overlap and each need one. They could be added, or refused.
+8. **Should `break_minutes` be required?** Here it's 0 if left out, so lunch in a split shift counts
+   as a night, and a five-minute call in it sends the nurse home for the afternoon, paid.
 
 ## Rules that must always hold
 
@@ -33,7 +43,8 @@ Calls
 - Phone advice that begins in a callout's minimum, or during or straight after a callout, starts no
   minimum.
 - A call that begins while the nurse is at work starts no minimum, and only earns the call rate
-  outside the shift. One that wakes a nurse in hours lost to rest does start a minimum.
+  outside the shift. One that wakes a nurse in hours lost to rest does start a minimum, and is paid
+  for as long as it lasts.
 - Time `ordered_in` has no minimum. Outside a shift, it's paid at the callout rate or the higher rate.
 - Spans may overlap and come in any order. A minute that could earn both call rates gets the better,
   and counts as callout time if they're equal.
@@ -50,7 +61,6 @@ Rest
 
 Pay
 - The higher rate replaces the wage during a shift, and the call rate outside one.
-- If `phone_is_work` is false, phone advice in hours lost to rest gets phone pay on top of rest pay.
 - The total leaves out wages for ordinary hours on shift.
 - Each of a nurse's four lines of pay is rounded once, with half a cent going to the nurse.
 - A wage has up to four decimal places, and a rate up to two.

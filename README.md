@@ -14,7 +14,7 @@ begins:
       short 2027-01-08 09:30 to 11:00, with 1 of 2 nurses
 
 With no file, it reads standard input. It exits with 1 for a mistake in the roster, 2 for a wrong
-argument or a file that can't be read, and 3 if the output was lost.
+argument or a file that can't be read, and 3 if the output was lost (141 for a closed pipe).
 
 ## The roster
 
@@ -70,8 +70,9 @@ exact statements start at `assess` and in [src/promises.stet](src/promises.stet)
 - **Rest.** A whole rest is required after work that comes too late to make up a short night, or that
   interrupts required rest, and at no other time. After a night with calls, nobody is expected on
   shift before they've had enough unbroken rest. They can still be ordered in.
-- **Return times.** Each working day is listed with its night's longest rest. A return time is the
-  first minute that isn't protected, and comes straight after a whole unbroken rest.
+- **Return times.** Each working day is listed with the longest rest in its window, since the last
+  scheduled shift. A return time is the first minute that isn't protected, and comes straight after
+  a whole unbroken rest.
 - **Rest pay.** Every scheduled minute in required rest is paid, at the whole wage or else at the
   higher rate. No other minute gets rest pay.
 - **The higher rate** starts when work meets required rest, or runs on into a shift after too short
@@ -93,6 +94,7 @@ included. These are only tested:
 - That `assess` doesn't crash. Arithmetic and indexes that aren't proved safe are checked at run time,
   so a slip there would stop the program, and not give a wrong amount.
 - That the calendar's limits, which the proofs take from the code, are the years 1 and 9998.
+- Which spellings count as the same name. The proofs take that from `unicode.name_key`.
 - That a shortage is listed as one stretch when one nurse takes over from another.
 
 The whole library is also compared with a minute-by-minute model on 3,000 rosters, with varied wages,
