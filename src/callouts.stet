@@ -107,6 +107,12 @@ fn assess_nurse(agreement: Agreement, nurse: Nurse) -> NurseOutcome {
     calendar.from <= group.start and group.start + group.minimum_minutes <= calendar.to
   }
 
+  prove every minute: Minute {
+    if facts.in_person.holds(minute) or facts.callout_minimums.holds(minute) {
+      calendar.has(minute)
+    }
+  }
+
   proof timeline.fits_in(time.callout, calendar)
   proof timeline.fits_in(time.phone, calendar)
   proof timeline.fits_in(time.higher, calendar)
