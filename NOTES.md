@@ -2,26 +2,9 @@
 
 ## Open questions about the spec
 
-1. **Does the higher rate cover a second night call, or only the shift?** The spec says "a nurse who
-   works before that rest is complete", so here it covers any work, calls included. But it only
-   applies once rest is required. With 8 hours due before 08:30, a call at 05:00 gets it if the
-   first call ended at 00:31, and not if it ended at 00:30. It could cover both.
-2. **Does a callout start its own minimum inside a phone call's minimum?** Here it does. Otherwise a
-   nurse who gave advice and then went in would get less than one who just went in. The minutes
-   that the two minimums share are paid once.
-3. **Is a minimum cut short when the next shift begins?** Here it isn't. It's paid in full, on top of
-   the shift's wages or the pay for rest. If `phone_is_work` is false, all phone advice in hours lost
-   to rest is paid on top too, even past its minimum.
-4. **When must the unbroken rest fall?** The spec doesn't say, so the agreement gives a window before
-   the shift. A window as long as the rest means that the rest has to follow the last call.
-5. **Is rest required when the roster alone leaves too little, with no calls?** Here it isn't. The
-   short night is reported, and the shift isn't delayed.
-6. **Do shift hours that were lost to rest count as rest before the next shift?** Here they don't. A
-   nurse who is excused from all of 15:00 to 23:00, and next called at 06:00, is shown with 7 hours of
-   rest, and their morning is delayed and paid. If those hours counted, they'd start on time.
-7. **Should overlapping clinic hours add up their needs?** Here each span is judged alone, so one
+1. **Should overlapping clinic hours add up their needs?** Here each span is judged alone, so one
    nurse fully staffs two that overlap and each need one. They could be added, or refused.
-8. **Should `break_minutes` be required?** Here it's 0 if left out, so lunch in a split shift counts
+2. **Should `break_minutes` be required?** Here it's 0 if left out, so lunch in a split shift counts
    as a night, and a five-minute call in it sends the nurse home for the afternoon, paid.
 
 ## Rules that must always hold
@@ -40,6 +23,7 @@ Calls
 - A minimum runs from the start of the call that opened it. Later calls don't extend it, and any
   minutes that they run past it are paid as worked.
 - A callout just as a minimum ends starts another, unless it follows straight on from a callout.
+- A callout inside a phone call's minimum starts its own. The minutes that they share are paid once.
 - Phone advice that begins in a callout's minimum, or during or straight after a callout, starts no
   minimum.
 - A call that begins while the nurse is at work starts no minimum, and only earns the call rate
@@ -51,15 +35,21 @@ Calls
 - With a minimum of 0, that kind of call is paid only as worked.
 
 Rest
-- Exactly the required rest is enough. It's counted from the end of the last scheduled shift at the
-  earliest.
+- Rest must fall in the agreement's window before the working day, and exactly the required rest is
+  enough. It's counted from the end of the last scheduled shift at the earliest.
+- Shift hours lost to rest make up for the night before, and don't count again toward the next.
+- A short night with no calls is reported, and delays nothing.
 - A nurse who had their rest before an early callout isn't delayed by it.
 - Rest becomes required when a nurse who hasn't had it is released too late to have it before the
-  shift. A call before that point earns the call rate, and not the higher one.
+  shift.
 - If an unrested nurse's call runs into the shift, the higher rate begins with the shift.
 - The return time that's reported is the end of the last rest, after any interruptions.
 
 Pay
+- The higher rate covers any work, calls included, but only once rest is required. A call before
+  that point earns the call rate.
+- A minimum is paid in full, on top of wages or rest pay. So is phone advice in hours lost to rest,
+  when `phone_is_work` is false.
 - The higher rate replaces the wage during a shift, and the call rate outside one.
 - The total leaves out wages for ordinary hours on shift.
 - Each of a nurse's four lines of pay is rounded once, with half a cent going to the nurse.
