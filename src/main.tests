@@ -106,6 +106,113 @@ test "clinic hours that can't be shown as given are refused" with scenarios {
   })
 }
 
+// A roster at Iqaluit, on the example's agreement. `more_rest` goes at the end of its rest rules.
+fn roster_text(clinic: [Text], nurses: [Text], more_rest: Str = "") -> Text {
+  (terms, _) = text_of(example).replace("660", "660{more_rest}").cut_text(`"clinic"`)
+  "{terms} \"clinic\": [{clinic.join(", ")}], \"nurses\": [{nurses.join(", ")}] }"
+}
+
+// The times are in January 2027, and written as in "08 12:30".
+fn span(from: Str, to: Str, more: Str = "") -> Text {
+  "\{ \"from\": \"2027-01-{from}\", \"to\": \"2027-01-{to}\"{more} }"
+}
+
+fn session(from: Str, to: Str, needs: Int = 1) -> Text {
+  span(from, to, ", \"needs\": {needs}, \"opens_with\": 1")
+}
+
+fn nurse(name: Str, shifts: [Text], phone: [Text] = [], callouts: [Text] = []) -> Text {
+  """
+    \{ "name": "{name}", "hourly_wage": 60, "shifts": [{shifts.join(", ")}],
+      "phone": [{phone.join(", ")}], "callouts": [{callouts.join(", ")}] }
+    """
+}
+
+fn expect_report(roster: Str, expected: Str) {
+  with_tool(() => {
+    expect run_command("", input: roster) == CommandResult { stdout: "{expected}\n" }
+  })
+}
+
+fn expect_refusal(roster: Str, reason: Str) {
+  with_tool(() => {
+    expect run_command("", input: roster)
+      == CommandResult { exit_code: 1, stderr: "callouts: {reason}\n" }
+  })
+}
+
+fn call_at_lunch(more_rest: Str) -> Text {
+  shifts = [span("08 08:30", "08 12:00"), span("08 13:00", "08 17:00")]
+  roster_text(
+    [session("08 08:30", "08 12:00"), session("08 13:00", "08 17:00")],
+    [nurse("Ann", shifts, phone: [span("08 12:20", "08 12:25")])],
+    more_rest,
+  )
+}
+
+test "a split shift is refused without break_minutes" with scenarios {
+  expect_refusal(
+    call_at_lunch(""),
+    "Ann's gap between shifts, 2027-01-08 12:00 to 13:00, could be a break or a short night. Set agreement.rest.break_minutes to the longest break in a working day, or to 0 if there's none",
+  )
+}
+
+test "with break_minutes, a call at lunch only earns its minimum" with scenarios {
+  expect_report(call_at_lunch(`, "break_minutes": 60`), """
+    Clinic 2027-01-08 08:30 to 12:00: opens on time
+      fully staffed
+
+    Clinic 2027-01-08 13:00 to 17:00: opens on time
+      fully staffed
+
+    Ann
+      Minimum for phone advice 2027-01-08 12:20 to 12:50
+        phone advice 2027-01-08 12:20 to 12:25
+      Shift 2027-01-08 08:30, longest rest 11h00: rested
+      Phone pay  0h30  x 1.00  30.00
+      Total                    30.00
+    """)
+}
+
+test "with a break_minutes of 0, a short gap is a short night" with scenarios {
+  ann = nurse("Ann", [span("07 15:00", "07 23:00"), span("08 06:00", "08 14:00")])
+  expect_report(roster_text([session("08 06:00", "08 14:00")], [ann], `, "break_minutes": 0`), """
+    Clinic 2027-01-08 06:00 to 14:00: opens on time
+      fully staffed
+
+    Ann
+      Shift 2027-01-07 15:00, longest rest 11h00: rested
+      Shift 2027-01-08 06:00, longest rest 7h00: not delayed, but the roster leaves too little rest
+      Total      0.00
+    """)
+}
+
+test "spans that touch, and a gap of a whole rest, are accepted" with scenarios {
+  shifts = [
+    span("08 12:00", "08 17:00"),
+    span("07 16:00", "08 00:30"),
+    span("08 08:30", "08 12:00"),
+  ]
+  expect_report(
+    roster_text(
+      [session("08 12:00", "08 17:00"), session("08 08:30", "08 12:00")],
+      [nurse("Ann", shifts)],
+    ),
+    """
+      Clinic 2027-01-08 12:00 to 17:00: opens on time
+        fully staffed
+
+      Clinic 2027-01-08 08:30 to 12:00: opens on time
+        fully staffed
+
+      Ann
+        Shift 2027-01-07 16:00, longest rest 11h00: rested
+        Shift 2027-01-08 08:30, longest rest 8h00: rested
+        Total      0.00
+      """,
+  )
+}
+
 // Changes one byte of the example, or truncates it there.
 test "damaged input is reported on or refused, without a panic" (position: u16, new_byte: u8?) {
   var input = copy example
