@@ -16,6 +16,7 @@
 4. After a night with calls, nobody is expected at work until they've had enough unbroken rest.
 5. No minute of a call goes unpaid, and none is paid at two call rates.
 6. A nurse who is resting is never counted as staffing the clinic, and no short minute is left out.
+7. Lunch is never taken for a night because a setting was left out.
 
 ## Other rules
 

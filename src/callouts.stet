@@ -6,7 +6,7 @@ import ./clinic
 import ./pay
 import ./rest
 import ./roster { Agreement, CallTerms, Nurse, Problem, Roster, calendar }
-import ./timeline { Minute, Span, Timeline, covers }
+import ./timeline { Minute, Span, Timeline, covers, covers_none }
 
 pub data NurseOutcome {
   name: Text,
@@ -63,6 +63,7 @@ fn assess_nurse(agreement: Agreement, nurse: Nurse) -> NurseOutcome {
   claim if succeeds { result.pays_higher_rate(agreement, nurse) }
   claim if succeeds { result.protects_rest(agreement, nurse) }
   claim if succeeds { result.is_in_clinic_when_working(nurse) }
+  claim if succeeds { result.takes_no_break_for_a_night(agreement, nurse) }
 
   shifts = Timeline.of(nurse.shifts)
   on_callout = Timeline.of(nurse.callouts)

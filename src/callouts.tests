@@ -1,5 +1,5 @@
 import ./roster { CallTerms }
-import ./samples { at, between }
+import ./samples { Sketch, at, between, spans_of }
 import ./timeline { Span }
 
 const usual = Agreement {
@@ -92,6 +92,22 @@ test "names that differ by an accent are two nurses, and are kept as typed" {
   nurses: List<Nurse> = [Nurse { ..ann(), name: "Zoë" }, Nurse { ..ann(), name: "Zoe" }]
   expect assess(Roster { agreement: usual, nurses }).nurses.map(nurse => nurse.name)
     == ["Zoë", "Zoe"]
+}
+
+type ShortRest = Int where 1 <= it <= 12
+
+test "an answer without break_minutes is the answer for every break_minutes" (
+  shifts: List<Sketch>,
+  callouts: List<Sketch>,
+  minutes: ShortRest,
+) {
+  nurse = Nurse { ..ann(), shifts: spans_of(shifts), callouts: spans_of(callouts) }
+  rules = rest.Rules { minutes, window_minutes: minutes + 3 }
+  outcome = alone(nurse, Agreement { ..usual, rest: rules }) catch _ { return }
+  for break_minutes in 0..minutes {
+    expect alone(nurse, Agreement { ..usual, rest: rest.Rules { ..rules, break_minutes } })
+      == outcome
+  }
 }
 
 test "any roster is assessed or refused, without a panic" (roster: Roster) {

@@ -20,7 +20,7 @@ fn is_work(rules: rest.Rules, nurse: Nurse, minute: Minute) -> Bool {
 }
 
 fn starts_day(rules: rest.Rules, nurse: Nurse, minute: Minute) -> Bool {
-  for before in minute - rules.break_minutes - 1..minute {
+  for before in minute - (rules.break_minutes else 0) - 1..minute {
     if is_in(nurse.shifts, before) { return false }
   }
 

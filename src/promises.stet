@@ -12,6 +12,7 @@ spec fn NurseOutcome.keeps_promises(self, agreement: Agreement, nurse: Nurse) ->
     and @pays_higher_rate(agreement, nurse)
     and @protects_rest(agreement, nurse)
     and @is_in_clinic_when_working(nurse)
+    and @takes_no_break_for_a_night(agreement, nurse)
 }
 
 // All the work that breaks rest, apart from the shifts.
@@ -153,6 +154,14 @@ spec fn NurseOutcome.is_in_clinic_when_working(self, nurse: Nurse) -> Bool {
 spec fn NurseOutcome.is_at_work(self, nurse: Nurse, minute: Int) -> Bool {
   covers(nurse.ordered_in, minute)
     or (covers(nurse.shifts, minute) and not @recovery.protects(minute))
+}
+
+// Rule 7. Unless the agreement says how long a break is, a working day only begins after enough
+// time off shift for a whole rest.
+spec fn NurseOutcome.takes_no_break_for_a_night(self, agreement: Agreement, nurse: Nurse) -> Bool {
+  agreement.rest.break_minutes is not none or every morning in @mornings {
+    covers_none(nurse.shifts, morning.shift_starts - agreement.rest.minutes, morning.shift_starts)
+  }
 }
 
 // Within these limits, no pay is too large to work out. Above them, it may be.

@@ -10,13 +10,13 @@ pub data Rules is Json {
   // That rest only counts within this long before the day begins.
   window_minutes: Minutes,
   // Shifts that are no further apart than this, as around lunch, are one working day.
-  break_minutes: Minutes = 0,
+  break_minutes: Minutes? = none,
   // If this is false, phone advice neither breaks rest nor earns the higher rate.
   phone_is_work: Bool = true,
 }
   where minutes >= 1, "minutes must be at least 1",
     window_minutes >= minutes, "window_minutes can't be less than minutes",
-    break_minutes < minutes, "break_minutes must be less than minutes"
+    (break_minutes else 0) < minutes, "break_minutes must be less than minutes"
 
 pub type Verdict =
   | rested
@@ -75,7 +75,7 @@ fn nights(rules: Rules, shifts: Timeline, work: Timeline) -> List<Night> {
     if index > 0 {
       last_shift_ended = shifts.spans[index - 1].to
       prove shifts.holds(last_shift_ended - 1)
-      if shift.from - last_shift_ended <= rules.break_minutes { continue }
+      if shift.from - last_shift_ended <= (rules.break_minutes else 0) { continue }
       from = max(from, last_shift_ended)
     }
 

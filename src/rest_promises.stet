@@ -3,7 +3,7 @@
 part of rest
 
 pub spec fn starts_day(rules: Rules, shifts: [Span], minute: Int) -> Bool {
-  covers(shifts, minute) and covers_none(shifts, minute - rules.break_minutes - 1, minute)
+  covers(shifts, minute) and covers_none(shifts, minute - (rules.break_minutes else 0) - 1, minute)
 }
 
 // The night before this day has `length` unbroken minutes without work.
