@@ -4,8 +4,6 @@
 
 1. **Should overlapping clinic hours add up their needs?** Here each span is judged alone, so one
    nurse fully staffs two that overlap and each need one. They could be added, or refused.
-2. **Should `break_minutes` be required?** Here it's 0 if left out, so lunch in a split shift counts
-   as a night, and a five-minute call in it sends the nurse home for the afternoon, paid.
 
 ## Rules that must always hold
 
@@ -63,6 +61,8 @@ The clinic
 What's refused
 - A higher rate that's below 1 or below either call rate.
 - Two nurses with the same name, ignoring case, spaces at either end and how an accent was typed.
+- A gap between a nurse's shifts that's shorter than the required rest, unless `break_minutes` is
+  given. A `break_minutes` of `null` counts as left out.
 - A field that isn't known, or a span that doesn't end after it begins.
 - Times that go outside the years 1 to 9998, with a nurse's rest window and minimums on either side.
 - Pay that's too large to work out, which takes a wage over 1,000,000 an hour or a rate over 100.

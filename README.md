@@ -28,7 +28,7 @@ it, and any earlier calls whose rest or minimum is still running.
 | `agreement.callout`, `.phone` | The `minimum_minutes` that such a call is paid for, and its `rate` |
 | `agreement.rest.minutes` | The unbroken rest that a nurse needs before a working day |
 | `agreement.rest.window_minutes` | Rest only counts within this long before the day begins |
-| `agreement.rest.break_minutes` | Shifts no further apart than this are one day. Set it if lunch splits a shift (default 0) |
+| `agreement.rest.break_minutes` | Shifts no further apart than this are one day. See below for when it's required |
 | `agreement.rest.phone_is_work` | If false, phone advice neither breaks rest nor earns the higher rate (default true) |
 | `agreement.higher_rate` | The rate for work before required rest is complete |
 | `clinic` | Spans of opening hours, each with how many nurses it `needs`, and the fewest it `opens_with` |
@@ -36,6 +36,11 @@ it, and any earlier calls whose rest or minimum is still running.
 
 `ordered_in` is time that a nurse is told to work in the clinic despite their rest. It ends when
 they're released, and their rest then starts again. So for one who stays all day, end it with the shift.
+
+**A short gap needs `break_minutes`.** A gap between a nurse's shifts that's shorter than
+`agreement.rest.minutes` could be lunch or a short night. So a roster that has one is refused, with or
+without calls, unless it gives `break_minutes`. Write 60 for an hour's lunch, or 0 if every gap is a
+night. Shifts that touch or overlap leave no gap.
 
 If calls leave no long enough rest in the window, the nurse is owed a whole rest from their release,
 and is protected until it ends. [NOTES.md](NOTES.md) has the finer rules, and the open questions.

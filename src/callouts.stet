@@ -54,6 +54,7 @@ pub fn assess(roster: Roster) -> Outcome uses nothing {
 
 fn assess_nurse(agreement: Agreement, nurse: Nurse) -> NurseOutcome {
   proved require agreement.has_no_rate_above_higher(), agreement.has_room_for(nurse)
+  proved require rest.tells_breaks_from_nights(agreement.rest, nurse.shifts)
   claim if has_credible_pay(agreement, nurse) { succeeds }
   claim if succeeds { result.name == nurse.name and result.pay.adds_up() }
   claim if succeeds { result.groups_calls(agreement, nurse) }

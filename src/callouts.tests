@@ -94,6 +94,22 @@ test "names that differ by an accent are two nurses, and are kept as typed" {
     == ["Zoë", "Zoe"]
 }
 
+test "without break_minutes, any nurse's gap that's a minute short of a rest is refused" {
+  // The second shift is inside the first, so its end begins no gap.
+  shifts: List<Span> = [between(2459, 3000), between(900, 1000), between(830, 1700)]
+  nurses: List<Nurse> = [ann(), Nurse { ..ann(), name: "Bo", shifts }]
+  expect assess(Roster { agreement: usual, nurses }) fails Problem.needs_break_minutes(
+    "Bo",
+    between(1700, 2459),
+  )
+}
+
+test "a caller with no time zone is told of the gap in UTC" {
+  expect Problem.needs_break_minutes("Ann", between(1200, 1300))
+    .text()
+    .starts_with("Ann's gap between shifts, 1970-01-01T12:00:00.000Z to 1970-01-01T13:00:00.000Z, ")
+}
+
 type ShortRest = Int where 1 <= it <= 12
 
 test "an answer without break_minutes is the answer for every break_minutes" (

@@ -7,6 +7,7 @@ import system
 import ./callouts
 import ./report
 import ./roster_file
+import ./wall_clock
 
 // Prices nurses' night calls, and shows when each can return and when the clinic will be short.
 data Options {
@@ -29,7 +30,10 @@ fn main() -> u8 {
   options = cli.read<Options>("callouts") catch e { return cli.report(e) }
   input = read_input(options.file) catch e { return report_error(2, "{e}") }
   station = roster_file.read(input) catch e { return report_error(1, e.message) }
-  outcome = callouts.assess(station.roster) catch e { return report_error(1, e.text()) }
+  outcome = callouts.assess(station.roster) catch e {
+    return report_error(1, e.explain(span => wall_clock.show_span(station.zone, span)))
+  }
+
   io.with_stdout(add => add(report.write(station.zone, outcome))) catch e {
     return report_error(3, "the output is incomplete: {e.text()}")
   }

@@ -5,7 +5,7 @@ import ./callouts
 import ./clinic
 import ./pay
 import ./rest
-import ./roster { Agreement, CallTerms, Nurse, Roster }
+import ./roster { Agreement, CallTerms, Nurse, Problem, Roster }
 import ./samples { is_in }
 import ./timeline { Minute, Span }
 
@@ -249,8 +249,42 @@ fn expect_staffing(session: clinic.Session, present: [Int], found: clinic.Staffi
   expect (found.session, found.opens_at) == (session, opens_at)
 }
 
+// Each time that a nurse is off shift, and back on before they could have had a whole rest.
+fn short_gaps(rules: rest.Rules, nurse: Nurse) -> List<Span> {
+  var gaps = List<Span>(), off_since: Minute? = none
+  for minute in 0..horizon {
+    if not is_in(nurse.shifts, minute) { continue }
+    if off_since is some(from) and 0 < minute - from < rules.minutes {
+      gaps.push(Span { from, to: minute })
+    }
+
+    off_since = minute + 1
+  }
+
+  gaps
+}
+
+// Every reason that could be given for refusing the roster.
+fn problems(roster: Roster) -> List<Problem> {
+  var found = List<Problem>()
+  if roster.agreement.rest.break_minutes is none {
+    for nurse in roster.nurses {
+      for gap in short_gaps(roster.agreement.rest, nurse) {
+        found.push(:needs_break_minutes(nurse.name, gap))
+      }
+    }
+  }
+
+  found
+}
+
 fn expect_agreement(roster: Roster) {
-  outcome = callouts.assess(roster)
+  outcome = callouts.assess(roster) catch e {
+    expect problems(roster).has(e)
+    return
+  }
+
+  expect problems(roster).is_empty()
   var present = List.filled(horizon, 0)
   for index, nurse in roster.nurses {
     states = live_through(roster.agreement.rest, nurse)
@@ -266,12 +300,17 @@ fn expect_agreement(roster: Roster) {
   for index, session in roster.clinic { expect_staffing(session, present, outcome.clinic[index]) }
 }
 
+fn expect_agreement_on(seed: u32) {
+  var roster = draw_roster(seed)
+  expect_agreement(roster)
+  roster.agreement.rest.break_minutes = none
+  expect_agreement(roster)
+}
+
 test "the library agrees with the model" {
   set_time_limit(120s)
-  for seed in 0..3000 { expect_agreement(draw_roster(u32(seed))) }
+  for seed in 0..3000 { expect_agreement_on(u32(seed)) }
 }
 
 // This one gives `stet test --for` new rosters to try.
-test "the library agrees with the model on any seed" (seed: u32) {
-  expect_agreement(draw_roster(seed))
-}
+test "the library agrees with the model on any seed" (seed: u32) { expect_agreement_on(seed) }

@@ -9,7 +9,8 @@ pub data Rules is Json {
   minutes: Minutes,
   // That rest only counts within this long before the day begins.
   window_minutes: Minutes,
-  // Shifts that are no further apart than this, as around lunch, are one working day.
+  // Shifts that are no further apart than this, as around lunch, are one working day. It can
+  // only be left out if there's no `short_gap`, and then every value would give the same answer.
   break_minutes: Minutes? = none,
   // If this is false, phone advice neither breaks rest nor earns the higher rate.
   phone_is_work: Bool = true,
@@ -37,6 +38,24 @@ pub data Recovery {
 
 // The minutes in which the nurse isn't expected at work for ordinary pay.
 pub fn Recovery.protected(self) -> Timeline { @required.plus(@unrested) }
+
+// A gap between shifts that has no room for a whole rest. It may be a break, or a short night.
+pub fn short_gap(rules: Rules, shifts: [Span]) -> Span? {
+  claim (result is none) == has_no_short_gap(rules, shifts)
+  claim if result is some(gap) { is_short_gap(rules, shifts, gap.from, gap.to) }
+
+  runs = Timeline.of(shifts).spans
+  for at in 1..runs.size {
+    gap = Span { from: runs[at - 1].to, to: runs[at].from }
+    if gap.minutes() < rules.minutes {
+      prove covers(runs, gap.from - 1) and covers(runs, gap.to)
+      prove is_short_gap(rules, shifts, gap.from, gap.to)
+      return gap
+    }
+  }
+
+  none
+}
 
 // The time before a working day in which rest counts. The day begins where the span ends.
 data Night { span: Span, longest_rest: Minutes }
@@ -115,6 +134,7 @@ fn too_late_to_recover(rules: Rules, shifts: Timeline, work: Timeline) -> Timeli
 // `work` is all the work that breaks rest, apart from the shifts. The nurse is released at the end
 // of each of its runs.
 pub fn recover(rules: Rules, shifts: Timeline, work: Timeline) -> Recovery {
+  proved require tells_breaks_from_nights(rules, shifts.spans)
   claim result.requires_what_is_owed(rules, shifts.spans, work.spans)
   claim result.marks_what_is_unrested(rules, shifts.spans, work.spans)
   claim result.ends_with_whole_rests(rules, work.spans)
@@ -240,6 +260,7 @@ pub fn mornings(
   work: Timeline,
   recovery: Recovery,
 ) -> List<Morning> {
+  proved require tells_breaks_from_nights(rules, shifts.spans)
   proved require recovery.ends_with_whole_rests(rules, work.spans)
   proved require recovery.expects_nobody_tired(rules, shifts.spans, work.spans)
   claim every morning in result { morning.is_right(rules, shifts.spans, work.spans, recovery) }

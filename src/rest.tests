@@ -60,7 +60,7 @@ test "after a night with calls, nobody is expected at work without a whole rest"
   needed: Hours,
   slack: Hours,
 ) {
-  rules = Rules { minutes: needed, window_minutes: needed + slack - 1 }
+  rules = Rules { minutes: needed, window_minutes: needed + slack - 1, break_minutes: 0 }
   shifts = spans_of(shift_sketches)
   work = spans_of(work_sketches)
   protected = recover(rules, Timeline.of(shifts), Timeline.of(work)).protected()

@@ -2,6 +2,24 @@
 // from the shifts. Nothing here calls the code that it judges.
 part of rest
 
+// One shift ends at `from`, and the next begins at `to`, less than a whole rest later.
+pub spec fn is_short_gap(rules: Rules, shifts: [Span], from: Int, to: Int) -> Bool {
+  from < to < from + rules.minutes
+    and covers(shifts, from - 1)
+    and covers_none(shifts, from, to)
+    and covers(shifts, to)
+}
+
+pub spec fn has_no_short_gap(rules: Rules, shifts: [Span]) -> Bool {
+  every from: Minute {
+    every to: Minute { not is_short_gap(rules, shifts, from, to) }
+  }
+}
+
+pub spec fn tells_breaks_from_nights(rules: Rules, shifts: [Span]) -> Bool {
+  rules.break_minutes is not none or has_no_short_gap(rules, shifts)
+}
+
 pub spec fn starts_day(rules: Rules, shifts: [Span], minute: Int) -> Bool {
   covers(shifts, minute) and covers_none(shifts, minute - (rules.break_minutes else 0) - 1, minute)
 }

@@ -34,18 +34,26 @@ pub type Problem =
   | outside_calendar(Text)
   | clinic_outside_calendar
   | pay_too_large(Text)
+  | needs_break_minutes(name: Text, gap: Span)
 
 pub Problem is Shown {
-  fn text(self) -> Text {
-    match self {
-      :higher_rate_is_lower =>
-        "higher_rate can't be less than 1, the callout rate or the phone rate"
-      :repeated_name(name) => "two nurses are named {name}"
-      :outside_calendar(name) =>
-        "{name}'s times, with their rest and minimums, go outside the years 1 to 9998"
-      :clinic_outside_calendar => "the clinic's hours go outside the years 1 to 9998"
-      :pay_too_large(name) => "{name}'s pay is too large to work out"
-    }
+  fn text(self) -> Text { @explain(in_utc) }
+}
+
+fn in_utc(span: Span) -> Text {
+  "{Moment.from_seconds(span.from * 60)} to {Moment.from_seconds(span.to * 60)}"
+}
+
+// A roster has no time zone, so a caller who knows the station's can say how to show a span.
+pub fn Problem.explain(self, show_span: fn(Span) -> Text) -> Text {
+  match self {
+    :higher_rate_is_lower => "higher_rate can't be less than 1, the callout rate or the phone rate"
+    :repeated_name(name) => "two nurses are named {name}"
+    :outside_calendar(name) =>
+      "{name}'s times, with their rest and minimums, go outside the years 1 to 9998"
+    :clinic_outside_calendar => "the clinic's hours go outside the years 1 to 9998"
+    :pay_too_large(name) => "{name}'s pay is too large to work out"
+    :needs_break_minutes(name, gap) => "{name}'s gap between shifts, {show_span(gap)}, could be a break or a short night. Set agreement.rest.break_minutes to the longest break in a working day, or to 0 if there's none"
   }
 }
 
@@ -71,10 +79,11 @@ pub spec fn Roster.is_valid(self) -> Bool {
     and (every session in @clinic {
       calendar.from <= session.hours.from and session.hours.to <= calendar.to
     })
-    and every j, nurse in @nurses {
+    and (every j, nurse in @nurses {
       @agreement.has_room_for(nurse)
         and every i in 0..j { name_key(@nurses[i].name) != name_key(nurse.name) }
-    }
+    })
+    and every nurse in @nurses { rest.tells_breaks_from_nights(@agreement.rest, nurse.shifts) }
 }
 
 pub fn Roster.check(self) {
@@ -105,6 +114,15 @@ pub fn Roster.check(self) {
     spans = nurse.shifts + nurse.callouts + nurse.phone + nurse.ordered_in
     if not spans.all(span => @agreement.fits_calendar(span)) {
       fail Problem.outside_calendar(nurse.name)
+    }
+  }
+
+  // Either guess could be wrong: a call at lunch would send a nurse home, or one at night wouldn't.
+  if @agreement.rest.break_minutes is none {
+    for nurse in @nurses {
+      if rest.short_gap(@agreement.rest, nurse.shifts) is some(gap) {
+        fail Problem.needs_break_minutes(nurse.name, gap)
+      }
     }
   }
 }

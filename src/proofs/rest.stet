@@ -174,6 +174,11 @@ pub proof fn only_minutes_matter(
   }
 
   prove every day: Minute {
+    has_rest(rules, shifts.spans, work.spans, day, rules.minutes)
+      == has_rest(rules, given_shifts, given_work, day, rules.minutes)
+  }
+
+  prove every day: Minute {
     starts_tired(rules, shifts.spans, work.spans, day)
       == starts_tired(rules, given_shifts, given_work, day)
   }
