@@ -213,6 +213,19 @@ test "spans that touch, and a gap of a whole rest, are accepted" with scenarios 
   )
 }
 
+test "clinic spans that overlap are refused, with their places" with scenarios {
+  clinic: List<Text> = [
+    session("08 08:30", "08 17:00"),
+    session("09 08:30", "09 17:00"),
+    session("08 09:00", "08 11:00"),
+  ]
+
+  expect_refusal(
+    roster_text(clinic, [nurse("Ann", [span("08 08:30", "08 17:00")])]),
+    "clinic[0] and clinic[2] overlap. Write the hours that they share as a span of their own, with all the nurses that it needs",
+  )
+}
+
 // Changes one byte of the example, or truncates it there.
 test "damaged input is reported on or refused, without a panic" (position: u16, new_byte: u8?) {
   var input = copy example
