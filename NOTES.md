@@ -15,6 +15,7 @@
 5. No minute of a call goes unpaid, and none is paid at two call rates.
 6. A nurse who is resting is never counted as staffing the clinic, and no short minute is left out.
 7. Lunch is never taken for a night because a setting was left out.
+8. No nurse is counted in two clinic spans in the same minute.
 
 ## Other rules
 

@@ -38,6 +38,18 @@ pub fn assess(roster: Roster) -> Outcome uses nothing {
     }
   }
 
+  // Rule 8. No minute is in two sessions, so no nurse is counted in two at once.
+  claim if succeeds {
+    every minute: Minute {
+      every j in 0..result.clinic.size {
+        every i in 0..j {
+          not (result.clinic[i].session.hours.has(minute)
+            and result.clinic[j].session.hours.has(minute))
+        }
+      }
+    }
+  }
+
   // A valid roster isn't refused, unless a wage is over a million an hour or a rate is over 100.
   claim if roster.is_valid()
       and every nurse in roster.nurses { has_credible_pay(roster.agreement, nurse) } {

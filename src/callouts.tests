@@ -126,6 +126,20 @@ test "an answer without break_minutes is the answer for every break_minutes" (
   }
 }
 
+test "the clinic never counts more nurses in a minute than there are" (hours: List<Sketch>) {
+  sessions = spans_of(hours).map(span => clinic.Session { hours: span, needs: 1, opens_with: 1 })
+  nurse = Nurse { ..ann(), shifts: [Span { from: 0, to: 100 }] }
+  outcome = assess(Roster { agreement: usual, nurses: [nurse], clinic: sessions }) catch _ {
+    return
+  }
+
+  for minute in 0..100 {
+    staffed =
+      outcome.clinic.count(each => each.session.hours.has(minute) and each.shortages.is_empty())
+    expect staffed <= 1
+  }
+}
+
 test "any roster is assessed or refused, without a panic" (roster: Roster) {
   outcome = assess(roster) catch _ { return }
   expect outcome.nurses.map(nurse => nurse.name) == roster.nurses.map(nurse => nurse.name)
