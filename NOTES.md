@@ -2,8 +2,7 @@
 
 ## Open questions about the spec
 
-1. **Should overlapping clinic hours add up their needs?** Here each span is judged alone, so one
-   nurse fully staffs two that overlap and each need one. They could be added, or refused.
+None.
 
 ## Rules that must always hold
 
@@ -64,6 +63,7 @@ What's refused
 - Two nurses with the same name, ignoring case, spaces at either end and how an accent was typed.
 - A gap between a nurse's shifts that's shorter than the required rest, unless `break_minutes` is
   given. A `break_minutes` of `null` counts as left out.
+- Clinic spans that share a minute.
 - A field that isn't known, or a span that doesn't end after it begins.
 - Times that go outside the years 1 to 9998, with a nurse's rest window and minimums on either side.
 - Pay that's too large to work out, which takes a wage over 1,000,000 an hour or a rate over 100.

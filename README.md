@@ -42,8 +42,20 @@ they're released, and their rest then starts again. So for one who stays all day
 without calls, unless it gives `break_minutes`. Write 60 for an hour's lunch, or 0 if every gap is a
 night. Shifts that touch or overlap leave no gap.
 
+**Clinic spans can't overlap,** since one nurse would be counted in both. They may touch, and be in
+any order. Write busier hours as a span of their own. This is a day from 08:30 to 17:00, with a
+vaccination clinic from 09:00 to 11:00 that needs a second nurse:
+
+```json
+"clinic": [
+  { "from": "2027-01-08 08:30", "to": "2027-01-08 09:00", "needs": 1, "opens_with": 1 },
+  { "from": "2027-01-08 09:00", "to": "2027-01-08 11:00", "needs": 2, "opens_with": 1 },
+  { "from": "2027-01-08 11:00", "to": "2027-01-08 17:00", "needs": 1, "opens_with": 1 }
+]
+```
+
 If calls leave no long enough rest in the window, the nurse is owed a whole rest from their release,
-and is protected until it ends. [NOTES.md](NOTES.md) has the finer rules, and the open questions.
+and is protected until it ends. [NOTES.md](NOTES.md) has the finer rules.
 
 ## The library
 
@@ -91,8 +103,8 @@ exact statements start at `assess` and in [src/promises.stet](src/promises.stet)
   with room for rest and minimums, go outside the years 1 to 9998. No other roster is refused, as
   long as wages are at most 1,000,000 an hour and rates at most 100.
 
-The proofs stop at `assess`, and they take the reading of the spec that NOTES.md gives, open questions
-included. These are only tested:
+The proofs stop at `assess`, and they take the reading of the spec that NOTES.md gives.
+These are only tested:
 
 - Reading the JSON, times on the station's clock, the report's text, the reason given for a refusal,
   and the exit codes. [A second example](examples/two-days.json) crosses a clock change.

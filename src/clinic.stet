@@ -10,6 +10,36 @@ pub type Headcount = Int where it >= 1
 pub data Session { hours: Span, needs: Headcount, opens_with: Headcount }
   where opens_with <= needs, "opens_with can't be more than needs"
 
+pub spec fn Session.overlaps(self, other: Session) -> Bool {
+  @hours.from < other.hours.to and other.hours.from < @hours.to
+}
+
+pub spec fn have_no_overlap(sessions: [Session]) -> Bool {
+  every j in 0..sessions.size {
+    every i in 0..j { not sessions[i].overlaps(sessions[j]) }
+  }
+}
+
+// The places of two sessions that share a minute, the lower first. They may be in any order.
+pub fn find_overlap(sessions: [Session]) -> (Int, Int)? {
+  claim (result is none) == have_no_overlap(sessions)
+  claim if result is some((i, j)) {
+    0 <= i < j < sessions.size and sessions[i].overlaps(sessions[j])
+  }
+
+  places =
+    List.filled_by(sessions.size, place => place).sorted_by(place => sessions[place].hours.from)
+  for at in 1..places.size {
+    earlier = places[at - 1]
+    later = places[at]
+    if sessions[later].hours.from < sessions[earlier].hours.to {
+      return (min(earlier, later), max(earlier, later))
+    }
+  }
+
+  none
+}
+
 pub data Shortage { span: Span, present: Int, is_closed: Bool }
 
 // `opens_at` is none if the clinic is closed for the whole session.

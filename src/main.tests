@@ -226,6 +226,29 @@ test "clinic spans that overlap are refused, with their places" with scenarios {
   )
 }
 
+test "busier hours can be a span of their own, as in the README" with scenarios {
+  clinic: List<Text> = [
+    session("08 08:30", "08 09:00"),
+    session("08 09:00", "08 11:00", needs: 2),
+    session("08 11:00", "08 17:00"),
+  ]
+
+  expect_report(roster_text(clinic, [nurse("Ann", [span("08 08:30", "08 17:00")])]), """
+    Clinic 2027-01-08 08:30 to 09:00: opens on time
+      fully staffed
+
+    Clinic 2027-01-08 09:00 to 11:00: opens on time
+      short 2027-01-08 09:00 to 11:00, with 1 of 2 nurses
+
+    Clinic 2027-01-08 11:00 to 17:00: opens on time
+      fully staffed
+
+    Ann
+      Shift 2027-01-08 08:30, longest rest 11h00: rested
+      Total      0.00
+    """)
+}
+
 // Changes one byte of the example, or truncates it there.
 test "damaged input is reported on or refused, without a panic" (position: u16, new_byte: u8?) {
   var input = copy example

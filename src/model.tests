@@ -195,8 +195,7 @@ fn draw_session(edit rng: random.Rng) -> clinic.Session {
   clinic.Session { hours, needs, opens_with: 1 + rng.below(needs) }
 }
 
-fn draw_roster(seed: u32) -> Roster {
-  var rng = random.new(seed)
+fn draw_roster(edit rng: random.Rng) -> Roster {
   needed = 1 + rng.below(12)
   callout = draw_terms(edit rng, 10)
   phone = draw_terms(edit rng, 6)
@@ -227,7 +226,7 @@ fn draw_roster(seed: u32) -> Roster {
   }
 
   all_day = clinic.Session { hours: Span { from: 0, to: horizon }, needs: 2, opens_with: 1 }
-  Roster { agreement, nurses, clinic: [all_day, draw_session(edit rng)] }
+  Roster { agreement, nurses, clinic: [all_day] }
 }
 
 // `present` has the number of nurses in the clinic at each minute.
@@ -275,6 +274,14 @@ fn problems(roster: Roster) -> List<Problem> {
     }
   }
 
+  for second, session in roster.clinic {
+    for first, other in roster.clinic[..second] {
+      for minute in session.hours.from..session.hours.to {
+        if is_in([other.hours], minute) { found.push_unique(:clinic_overlaps(first, second)) }
+      }
+    }
+  }
+
   found
 }
 
@@ -301,10 +308,16 @@ fn expect_agreement(roster: Roster) {
 }
 
 fn expect_agreement_on(seed: u32) {
-  var roster = draw_roster(seed)
+  var rng = random.new(seed)
+  roster = draw_roster(edit rng)
   expect_agreement(roster)
-  roster.agreement.rest.break_minutes = none
-  expect_agreement(roster)
+  expect_agreement(Roster { ..roster, clinic: [draw_session(edit rng)] })
+
+  // These two are often refused.
+  sessions = List.filled_by(2 + rng.below(3), _ => draw_session(edit rng))
+  expect_agreement(Roster { ..roster, clinic: sessions })
+  rules = rest.Rules { ..roster.agreement.rest, break_minutes: none }
+  expect_agreement(Roster { ..roster, agreement: Agreement { ..roster.agreement, rest: rules } })
 }
 
 test "the library agrees with the model" {

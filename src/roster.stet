@@ -35,6 +35,8 @@ pub type Problem =
   | clinic_outside_calendar
   | pay_too_large(Text)
   | needs_break_minutes(name: Text, gap: Span)
+  // Two places in the roster's `clinic`.
+  | clinic_overlaps(Int, Int)
 
 pub Problem is Shown {
   fn text(self) -> Text { @explain(in_utc) }
@@ -54,6 +56,7 @@ pub fn Problem.explain(self, show_span: fn(Span) -> Text) -> Text {
     :clinic_outside_calendar => "the clinic's hours go outside the years 1 to 9998"
     :pay_too_large(name) => "{name}'s pay is too large to work out"
     :needs_break_minutes(name, gap) => "{name}'s gap between shifts, {show_span(gap)}, could be a break or a short night. Set agreement.rest.break_minutes to the longest break in a working day, or to 0 if there's none"
+    :clinic_overlaps(first, second) => "clinic[{first}] and clinic[{second}] overlap. Write the hours that they share as a span of their own, with all the nurses that it needs"
   }
 }
 
@@ -83,7 +86,8 @@ pub spec fn Roster.is_valid(self) -> Bool {
       @agreement.has_room_for(nurse)
         and every i in 0..j { name_key(@nurses[i].name) != name_key(nurse.name) }
     })
-    and every nurse in @nurses { rest.tells_breaks_from_nights(@agreement.rest, nurse.shifts) }
+    and (every nurse in @nurses { rest.tells_breaks_from_nights(@agreement.rest, nurse.shifts) })
+    and clinic.have_no_overlap(@clinic)
 }
 
 pub fn Roster.check(self) {
@@ -124,6 +128,11 @@ pub fn Roster.check(self) {
         fail Problem.needs_break_minutes(nurse.name, gap)
       }
     }
+  }
+
+  // Each session is staffed by all who are present, so one nurse would count in both.
+  if clinic.find_overlap(@clinic) is some((first, second)) {
+    fail Problem.clinic_overlaps(first, second)
   }
 }
 
