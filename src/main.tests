@@ -249,6 +249,76 @@ test "busier hours can be a span of their own, as in the README" with scenarios 
     """)
 }
 
+test "a night with three minimums lists them all" with scenarios {
+  ann = nurse(
+    "Ann",
+    [span("08 08:30", "08 17:00")],
+    phone: [span("07 18:00", "07 18:10")],
+    callouts: [span("07 19:00", "07 19:30"), span("07 23:30", "08 00:15")],
+  )
+
+  expect_report(roster_text([session("08 08:30", "08 17:00")], [ann]), """
+    Clinic 2027-01-08 08:30 to 17:00: opens on time
+      fully staffed
+
+    Ann
+      Minimum for phone advice 2027-01-07 18:00 to 18:30
+        phone advice 2027-01-07 18:00 to 18:10
+      Minimum for callout 2027-01-07 19:00 to 23:00
+        callout 2027-01-07 19:00 to 19:30
+      Minimum for callout 2027-01-07 23:30 to 2027-01-08 03:30
+        callout 2027-01-07 23:30 to 2027-01-08 00:15
+      Shift 2027-01-08 08:30, longest rest 8h15: rested
+      Callout pay  8h00  x 1.50  720.00
+      Phone pay    0h30  x 1.00   30.00
+      Total                      750.00
+    """)
+}
+
+test "a day with three shortages lists them all" with scenarios {
+  day: List<Text> = [span("08 08:30", "08 17:00")]
+  ann = nurse("Ann", day, callouts: [span("08 01:00", "08 02:00")])
+  marc = nurse("Marc", day, callouts: [span("08 02:00", "08 03:00"), span("08 14:00", "08 15:00")])
+  expect_report(roster_text([session("08 08:30", "08 17:00", needs: 2)], [ann, marc]), """
+    Clinic 2027-01-08 08:30 to 17:00: opens late, at 2027-01-08 10:00
+      closed 2027-01-08 08:30 to 10:00, with 0 of 2 nurses
+      short 2027-01-08 10:00 to 11:00, with 1 of 2 nurses
+      short 2027-01-08 14:00 to 15:00, with 1 of 2 nurses
+
+    Ann
+      Minimum for callout 2027-01-08 01:00 to 05:00
+        callout 2027-01-08 01:00 to 02:00
+      Shift 2027-01-08 08:30, longest rest 6h30: protected until 2027-01-08 10:00
+      Lost to rest 2027-01-08 08:30 to 10:00
+      Callout pay  4h00  x 1.50  360.00
+      Rest pay     1h30  x 1.00   90.00
+      Total                      450.00
+
+    Marc
+      Minimum for callout 2027-01-08 02:00 to 06:00
+        callout 2027-01-08 02:00 to 03:00
+      No minimum
+        callout 2027-01-08 14:00 to 15:00
+      Shift 2027-01-08 08:30, longest rest 5h30: protected until 2027-01-08 11:00
+      Lost to rest 2027-01-08 08:30 to 11:00
+      Callout pay  4h00  x 1.50  360.00
+      Rest pay     2h30  x 1.00  150.00
+      Total                      510.00
+    """)
+}
+
+test "a 26-hour medevac is shown as 26 hours" with scenarios {
+  ann = nurse("Ann", [span("11 08:30", "11 17:00")], callouts: [span("09 10:00", "10 12:00")])
+  expect_report(roster_text([], [ann]), """
+    Ann
+      Minimum for callout 2027-01-09 10:00 to 14:00
+        callout 2027-01-09 10:00 to 2027-01-10 12:00
+      Shift 2027-01-11 08:30, longest rest 11h00: rested
+      Callout pay  26h00  x 1.50  2340.00
+      Total                       2340.00
+    """)
+}
+
 // Changes one byte of the example, or truncates it there.
 test "damaged input is reported on or refused, without a panic" (position: u16, new_byte: u8?) {
   var input = copy example
