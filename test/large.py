@@ -1,6 +1,7 @@
 #!/usr/bin/env python3
-"""Runs ten years of busy nights for twenty nurses through the built program, and checks the totals."""
+"""Runs ten years of busy nights for twenty nurses through the built program, and checks every line."""
 import datetime
+import itertools
 import json
 import os
 import subprocess
@@ -31,12 +32,83 @@ roster = {
     "nurses": [dict(nurse, name=f"Nurse {n}") for n in range(NURSES)],
 }
 
-run = subprocess.run(
-    [os.environ["PROGRAM"]], input=json.dumps(roster), capture_output=True, text=True, check=True
-)
-lines = run.stdout.splitlines()
+
+def run(**changes):
+    text = json.dumps(dict(roster, **changes))
+    return subprocess.run([os.environ["PROGRAM"]], input=text, capture_output=True, text=True)
+
+
+def each_day(*lines):
+    return [line.format(day) for day in days for line in lines]
+
+
+def expect_report(done, sections):
+    assert (done.returncode, done.stderr) == (0, ""), done.stderr
+    expected = "\n\n".join("\n".join(lines) for lines in sections) + "\n"
+    for found, line in itertools.zip_longest(done.stdout.split("\n"), expected.split("\n")):
+        assert found == line, (found, line)
+
+
+def expect_refusal(done, reason):
+    assert (done.returncode, done.stdout) == (1, "") and reason in done.stderr, done.stderr
+
 
 # Each night pays 30 for the phone, 315 for the callouts, 60 at the higher rate and 150 for rest.
-totals = [line.split()[-1] for line in lines if line.startswith("  Total")]
-assert totals == [f"{555 * NIGHTS}.00"] * NURSES, totals
-assert sum("opens late" in line and line.endswith("11:00") for line in lines) == NIGHTS
+nights = [
+    *each_day(
+        "  Minimum for phone advice {} 00:10 to 00:40",
+        "    phone advice {} 00:10 to 00:20",
+        "  Minimum for callout {} 01:00 to 05:00",
+        "    callout {} 01:00 to 02:00",
+        "    callout {} 02:30 to 03:00",
+    ),
+    *each_day("  Shift {0} 08:30, longest rest 5h30: protected until {0} 11:00"),
+    *each_day("  Worked before rest was complete {} 02:30 to 03:00"),
+    *each_day("  Lost to rest {} 08:30 to 11:00"),
+    "  Callout pay  12775h00  x 1.50  1149750.00",
+    "  Phone pay     1825h00  x 1.00   109500.00",
+    "  Higher rate   1825h00  x 2.00   219000.00",
+    "  Rest pay      9125h00  x 1.00   547500.00",
+    "  Total                          2025750.00",
+]
+mornings = [
+    [
+        f"Clinic {day} 08:30 to 12:00: opens late, at {day} 11:00",
+        f"  closed {day} 08:30 to 11:00, with 0 of 2 nurses",
+    ]
+    for day in reversed(days)
+]
+expect_report(run(), mornings + [[f"Nurse {n}", *nights] for n in range(NURSES)])
+
+# One clinic span has a shortage for every night, and one minimum takes in all of those callouts.
+start, end = f"{days[0]} 01:00", f"{days[-1] + datetime.timedelta(days=1)} 01:00"
+decade = {"from": start, "to": end}
+long_minimum = dict(roster["agreement"], callout={"minimum_minutes": NIGHTS * 24 * 60, "rate": 1})
+ann = {"name": "Ann", "hourly_wage": 60, "shifts": [], "callouts": daily("01:00", "02:00")}
+ann["ordered_in"] = [dict(decade, **{"from": f"{days[0]} 02:00"})]
+expect_report(
+    run(agreement=long_minimum, clinic=[dict(decade, needs=1, opens_with=1)], nurses=[ann]),
+    [
+        [
+            f"Clinic {start} to {end}: opens late, at {days[0]} 02:00",
+            *each_day("  closed {} 01:00 to 02:00, with 0 of 1 nurse"),
+        ],
+        [
+            "Ann",
+            f"  Minimum for callout {start} to {end}",
+            *each_day("    callout {} 01:00 to 02:00"),
+            "  Callout pay  87600h00  x 1.00  5256000.00",
+            "  Total                          5256000.00",
+        ],
+    ],
+)
+
+# A mistake on the last day is still found.
+late = {"from": f"{days[-1]} 11:59", "to": f"{days[-1]} 13:00", "needs": 1, "opens_with": 1}
+expect_refusal(run(clinic=roster["clinic"] + [late]), f"clinic[0] and clinic[{NIGHTS}] overlap")
+
+evening = {"from": f"{days[-1]} 18:00", "to": f"{days[-1]} 20:00"}
+split = dict(nurse, name="Bo", shifts=nurse["shifts"] + [evening])
+expect_refusal(
+    run(nurses=roster["nurses"] + [split]), f"Bo's gap between shifts, {days[-1]} 17:00 to 18:00,"
+)
