@@ -61,7 +61,8 @@ and is protected until it ends. [NOTES.md](NOTES.md) has the finer rules.
 
 `callouts.assess` takes a `roster.Roster` (src/roster.stet), whose times are minutes since 1970 in
 UTC. It returns each nurse's groups of calls, return times and pay, and the clinic's shortages. It
-reads no file or clock. From a module in src/:
+reads no file or clock. It refuses the same gaps and overlaps as the command, by failing with a
+`roster.Problem`. From a module in src/:
 
 ```stet
 import ./callouts
@@ -89,7 +90,8 @@ exact statements start at `assess` and in [src/promises.stet](src/promises.stet)
   shift before they've had enough unbroken rest. They can still be ordered in.
 - **Return times.** Each working day is listed with the longest rest in its window, since the last
   scheduled shift. A return time is the first minute that isn't protected, and comes straight after
-  a whole unbroken rest.
+  a whole unbroken rest. If `break_minutes` is left out, a day only begins after enough time off shift
+  for a whole rest, so lunch is never taken for a night.
 - **Rest pay.** Every scheduled minute in required rest is paid, at the whole wage or else at the
   higher rate. No other minute gets rest pay.
 - **The higher rate** starts when work meets required rest, or runs on into a shift after too short
@@ -99,7 +101,9 @@ exact statements start at `assess` and in [src/promises.stet](src/promises.stet)
 - **The clinic.** Its head count is the nurses who are ordered in, or on shift and not protected,
   leaving out any on a callout. Every short minute is listed with that count, and no other minute
   is. It opens at the first minute with enough nurses, and is marked closed whenever it has too few.
-- **Refusals.** A roster is refused if its higher rate is too low, a name is repeated, or its times,
+  No minute is in two spans, so no nurse is counted in two at once.
+- **Refusals.** A roster is refused if its higher rate is too low, a name is repeated, clinic spans
+  overlap, a gap between shifts is shorter than a rest and `break_minutes` is left out, or its times,
   with room for rest and minimums, go outside the years 1 to 9998. No other roster is refused, as
   long as wages are at most 1,000,000 an hour and rates at most 100.
 
@@ -115,4 +119,5 @@ These are only tested:
 - That a shortage is listed as one stretch when one nurse takes over from another.
 
 The whole library is also compared with a minute-by-minute model on 3,000 rosters, with varied wages,
-rates and minimums. Ten years of nights for twenty nurses take under a second.
+rates and minimums. Every line of the report is compared with a second model on 200 long rosters, and
+checked on ten years of nights for twenty nurses, which take under a second.
