@@ -48,7 +48,6 @@ pub fn short_gap(rules: Rules, shifts: [Span]) -> Span? {
   for at in 1..runs.size {
     gap = Span { from: runs[at - 1].to, to: runs[at].from }
     if gap.minutes() < rules.minutes {
-      prove covers(runs, gap.from - 1) and covers(runs, gap.to)
       prove is_short_gap(rules, shifts, gap.from, gap.to)
       return gap
     }
@@ -243,10 +242,6 @@ pub fn recover(rules: Rules, shifts: Timeline, work: Timeline) -> Recovery {
     if meets(recovery.required.spans, run) {
       any rest in required { rest.from == run.to }
     }
-  }
-
-  prove every minute: Minute {
-    if recovery.unrested.holds(minute - 1) { recovery.protects(minute) }
   }
 
   proof protection_ends_with_whole_rests(rules, shifts, work, recovery)

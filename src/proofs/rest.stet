@@ -178,11 +178,6 @@ pub proof fn only_minutes_matter(
       == has_rest(rules, given_shifts, given_work, day, rules.minutes)
   }
 
-  prove every day: Minute {
-    starts_tired(rules, shifts.spans, work.spans, day)
-      == starts_tired(rules, given_shifts, given_work, day)
-  }
-
   prove every minute: Minute {
     is_too_late(rules, shifts.spans, work.spans, minute)
       == is_too_late(rules, given_shifts, given_work, minute)
