@@ -2,7 +2,9 @@
 
 ## Open questions about the spec
 
-None.
+1. Is the nurse who was "ordered in most recently" the one whose order ended last, or began last?
+   The plan takes the one that ended last. So if two are both still in and only one is needed, they
+   tie, and the one with the longer rest stays.
 
 ## Rules that must always hold
 
@@ -15,6 +17,10 @@ None.
 6. A nurse who is resting is never counted as staffing the clinic, and no short minute is left out.
 7. Lunch is never taken for a night because a setting was left out.
 8. No nurse is counted in two clinic spans in the same minute.
+9. Following a plan never closes the clinic in a minute when it would have been open, on any day.
+10. A plan orders nobody in for a minute when the clinic stays closed, or would meet its aim without
+    that nurse.
+11. The report under a plan is just what entering its orders as `ordered_in` would give.
 
 ## Other rules
 
@@ -58,6 +64,15 @@ The clinic
 - A nurse on a callout doesn't staff the clinic, but one giving phone advice does.
 - It opens at the first minute with enough nurses, and may close again later.
 
+A plan for cover
+- Whether a nurse is needed in a minute is judged with the plan's earlier orders in place.
+- An order in the roster only makes a nurse the most recent once it has happened.
+- A new order that touches one in the roster is listed with just its new minutes.
+- A spared nurse still works their shifts, and any orders that the roster gives them.
+- A nurse who is `available` can be ordered in during required rest, as one who is scheduled can.
+- `available` may overlap a shift, where it adds nothing.
+- A closed minute isn't also counted as short.
+
 What's refused
 - A higher rate that's below 1 or below either call rate.
 - Two nurses with the same name, ignoring case, spaces at either end and how an accent was typed.
@@ -66,7 +81,9 @@ What's refused
 - Clinic spans that share a minute.
 - A field that isn't known, or a span that doesn't end after it begins.
 - Times that go outside the years 1 to 9998, with a nurse's rest window and minimums on either side.
+  That includes `available`, so that any order can be entered.
 - Pay that's too large to work out, which takes a wage over 1,000,000 an hour or a rate over 100.
+  A plan is also refused if its extra cost is too large to add up.
 - A time that isn't a whole minute, one that the clocks skip, and one that they repeat unless it has
   an offset, as in `2026-11-01 01:30-04:00`.
 - An offset that isn't the station's at that time. A time that ends in `Z` is accepted, as UTC.
