@@ -32,10 +32,12 @@ it, and any earlier calls whose rest or minimum is still running.
 | `agreement.rest.phone_is_work` | If false, phone advice neither breaks rest nor earns the higher rate (default true) |
 | `agreement.higher_rate` | The rate for work before required rest is complete |
 | `clinic` | Spans of opening hours, each with how many nurses it `needs`, and the fewest it `opens_with` |
-| `nurses` | Each has a `name`, an `hourly_wage`, and spans for `shifts`, `callouts`, `phone` and `ordered_in` |
+| `nurses` | Each has a `name`, an `hourly_wage`, and spans for `shifts`, `callouts`, `phone`, `ordered_in` and `available` |
 
 `ordered_in` is time that a nurse is told to work in the clinic despite their rest. It ends when
 they're released, and their rest then starts again. So for one who stays all day, end it with the shift.
+`available` is time off shift when they can be ordered in. By itself it earns nothing, and changes no
+report.
 
 **A short gap needs `break_minutes`.** A gap between a nurse's shifts that's shorter than
 `agreement.rest.minutes` could be lunch or a short night. So a roster that has one is refused, with or

@@ -319,6 +319,21 @@ test "a 26-hour medevac is shown as 26 hours" with scenarios {
     """)
 }
 
+test "being available changes no report, and its spans are checked like any others" with scenarios {
+  with_available = text_of(example)
+    .replace(`"ordered_in"`, "\"available\": [{span("07 18:00", "09 18:00")}], \"ordered_in\"")
+  expect_report(with_available, text_of(example_report).trim_end())
+  expect_refusal(
+    with_available.replace("09 18:00", "07 18:00"),
+    "nurses[1].available[0]: must end after it begins",
+  )
+
+  expect_refusal(
+    with_available.replace("2027-01-09 18:00", "9999-01-09 18:00"),
+    "Marc's times, with their rest and minimums, go outside the years 1 to 9998",
+  )
+}
+
 // Changes one byte of the example, or truncates it there.
 test "damaged input is reported on or refused, without a panic" (position: u16, new_byte: u8?) {
   var input = copy example

@@ -27,6 +27,7 @@ data Nurse is Json {
   callouts: List<Times> = [],
   phone: List<Times> = [],
   ordered_in: List<Times> = [],
+  available: List<Times> = [],
 }
 
 pub data Station { zone: Zone, roster: Roster }
@@ -58,6 +59,7 @@ pub fn read(source: [u8]) -> Station {
       callouts: read_spans(station, "nurses[{index}].callouts", nurse.callouts),
       phone: read_spans(station, "nurses[{index}].phone", nurse.phone),
       ordered_in: read_spans(station, "nurses[{index}].ordered_in", nurse.ordered_in),
+      available: read_spans(station, "nurses[{index}].available", nurse.available),
     })
   }
 
