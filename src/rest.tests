@@ -1,3 +1,4 @@
+import random
 import ./samples { Sketch, at, between, is_in, spans_of }
 
 // Eight unbroken hours, within the eleven before the shift.
@@ -83,5 +84,61 @@ test "after a night with calls, nobody is expected at work without a whole rest"
     }
 
     expect not was_called or longest >= needed
+  }
+}
+
+test "a tracker counts hours lost to rest as rest, and starts the rest again after more work" {
+  var tracker = Tracker.new(usual, Timeline.of([between(830, 1700)]), at(-2400))
+  tracker.add_work(between(215, 400))
+  expect (tracker.back_at, tracker.longest_rest(at(830))) == (at(1200), 285)
+
+  tracker.add_shift(between(830, 905))
+  expect tracker.longest_rest(at(905)) == 305
+
+  tracker.add_work(between(905, 1100))
+  expect tracker.back_at == at(1900)
+}
+
+// Feeds a tracker in pieces of up to `step` minutes, and asks it about the start of each.
+fn expect_tracker_agrees(rules: Rules, shifts: Timeline, work: Timeline, step: Int) {
+  protected = recover(rules, shifts, work).protected()
+  busy = shifts.minus(protected).plus(work)
+  var tracker = Tracker.new(rules, shifts, -100), now = 0
+  while now < 100 {
+    window = Span { from: now - rules.window_minutes, to: now }
+    expect tracker.longest_rest(now) == busy.longest_gap(window)
+    if shifts.has(now) { expect (now < tracker.back_at) == protected.has(now) }
+
+    var to = now + 1
+    while to < now + step and (work.has(to), shifts.has(to)) == (work.has(now), shifts.has(now)) {
+      to += 1
+    }
+
+    if work.has(now) {
+      tracker.add_work(Span { from: now, to })
+    } else if shifts.has(now) {
+      tracker.add_shift(Span { from: now, to })
+    }
+
+    now = to
+  }
+}
+
+fn draw_timeline(edit rng: random.Rng, longest: Size) -> Timeline {
+  Timeline.of(spans_of(List.filled_by(rng.below(10), _ => Sketch {
+    start: rng.below(80),
+    length: 1 + rng.below(longest),
+  })))
+}
+
+test "a tracker agrees with recover, which sees all the work at once" {
+  for seed in 0..3000 {
+    var rng = random.new(u32(seed))
+    minutes = 1 + rng.below(12)
+    window_minutes = minutes + rng.below(if seed % 4 == 0 { 80 } else { 8 })
+    rules = Rules { minutes, window_minutes, break_minutes: rng.below(min(minutes, 3)) }
+    shifts = draw_timeline(edit rng, 12)
+    work = draw_timeline(edit rng, 1 + rng.below(12))
+    expect_tracker_agrees(rules, shifts, work, 1 + rng.below(12))
   }
 }

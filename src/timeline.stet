@@ -13,6 +13,11 @@ pub fn Span.has(self, minute: Minute) -> Bool { @from <= minute < @to }
 
 pub fn Span.minutes(self) -> Int { @to - @from }
 
+// The span without its minutes before `start`, or none if that leaves nothing.
+pub fn Span.starting_at(self, start: Minute) -> Span? {
+  if start < @to { Span { from: max(@from, start), to: @to } } else { none }
+}
+
 pub spec fn covers(spans: [Span], minute: Int) -> Bool {
   any span in spans { span.from <= minute < span.to }
 }
