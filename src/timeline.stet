@@ -177,6 +177,12 @@ pub fn Timeline.has(self, minute: Minute) -> Bool {
   @run_at(minute) is not none
 }
 
+// The first time after this minute at which a run begins or ends.
+pub fn Timeline.next_change(self, minute: Minute) -> Minute? {
+  run = try @spans.get(@spans.partition_point(each => each.to <= minute))
+  if minute < run.from { run.from } else { run.to }
+}
+
 pub fn Timeline.minutes(self) -> Int { @spans.sum(span => span.minutes()) }
 
 proof fn is_no_longer_than(spans: [Span], from: Int, to: Int) {
