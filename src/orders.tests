@@ -1,22 +1,5 @@
-import ./rest
-import ./roster { Agreement, CallTerms, Nurse }
-import ./samples { at, between }
-
-const usual = Agreement {
-  callout: CallTerms { minimum_minutes: 240, rate: 1.5 },
-  phone: CallTerms { minimum_minutes: 30, rate: 1 },
-  rest: rest.Rules { minutes: 480, window_minutes: 660 },
-  higher_rate: 2,
-}
-
-// On shift all day, and protected until 11:00.
-fn tired(name: Str) -> Nurse {
-  Nurse { name, hourly_wage: 60, shifts: [between(830, 1700)], callouts: [between(200, 300)] }
-}
-
-fn off_duty(name: Str) -> Nurse {
-  Nurse { name, hourly_wage: 60, available: [between(0, 2400)] }
-}
+import ./roster { Nurse }
+import ./samples { at, between, off_duty, tired, usual_agreement }
 
 fn orders_for(
   nurses: [Nurse],
@@ -25,7 +8,7 @@ fn orders_for(
   opens_with: Headcount = 1,
 ) -> List<(Text, Span)> {
   session = Session { hours: between(830, 1700), needs, opens_with }
-  work_out(Roster { agreement: usual, nurses, clinic: [session] }, request)
+  work_out(Roster { agreement: usual_agreement, nurses, clinic: [session] }, request)
     .map(order => (nurses[order.nurse].name, order.span))
 }
 

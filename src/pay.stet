@@ -111,6 +111,11 @@ pub fn price(wage: Wage, rates: Rates, time: PaidTime) -> Pay? {
   Pay { callout, phone, higher, lost_to_rest, total: try for_calls.checked_add(for_rest) }
 }
 
+// Rounded as a line of pay is. Returns none if it's too large for Money.
+pub fn ordinary_wages(wage: Wage, time: Timeline) -> Money? {
+  line(time, wage, ordinary_rate)?.amount
+}
+
 // The line's amount is the exact pay for this time, to the nearest cent, with half a cent going to
 // the nurse. A cent is 600,000 of these units: 100 for the wage, 100 for the rate and 60 minutes.
 pub spec fn is_priced(paid: Line, time: Timeline, wage: Wage, rate: Rate) -> Bool {

@@ -36,6 +36,7 @@ pub type Problem =
   | outside_calendar(Text)
   | clinic_outside_calendar
   | pay_too_large(Text)
+  | cost_too_large
   | needs_break_minutes(name: Text, gap: Span)
   // Two places in the roster's `clinic`.
   | clinic_overlaps(Int, Int)
@@ -57,6 +58,7 @@ pub fn Problem.explain(self, show_span: fn(Span) -> Text) -> Text {
       "{name}'s times, with their rest and minimums, go outside the years 1 to 9998"
     :clinic_outside_calendar => "the clinic's hours go outside the years 1 to 9998"
     :pay_too_large(name) => "{name}'s pay is too large to work out"
+    :cost_too_large => "the plan's extra cost is too large to work out"
     :needs_break_minutes(name, gap) => "{name}'s gap between shifts, {show_span(gap)}, could be a break or a short night. Set agreement.rest.break_minutes to the longest break in a working day, or to 0 if there's none"
     :clinic_overlaps(first, second) => "clinic[{first}] and clinic[{second}] overlap. Write the hours that they share as a span of their own, with all the nurses that it needs"
   }

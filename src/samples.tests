@@ -1,4 +1,6 @@
 // Helpers that the tests share.
+import ./rest
+import ./roster { Agreement, CallTerms, Nurse }
 import ./timeline { Minute, Span }
 
 // A time on the 24-hour clock, so 130 is 01:30. Hours go on past 24, and -100 is 23:00 the day
@@ -19,4 +21,20 @@ pub fn spans_of(sketches: [Sketch]) -> List<Span> {
 
 pub fn is_in(spans: [Span], minute: Minute) -> Bool {
   spans.any(span => span.from <= minute and minute < span.to)
+}
+
+pub const usual_agreement = Agreement {
+  callout: CallTerms { minimum_minutes: 240, rate: 1.5 },
+  phone: CallTerms { minimum_minutes: 30, rate: 1 },
+  rest: rest.Rules { minutes: 480, window_minutes: 660 },
+  higher_rate: 2,
+}
+
+// On shift all day, and protected until 11:00.
+pub fn tired(name: Str) -> Nurse {
+  Nurse { name, hourly_wage: 60, shifts: [between(830, 1700)], callouts: [between(200, 300)] }
+}
+
+pub fn off_duty(name: Str) -> Nurse {
+  Nurse { name, hourly_wage: 60, available: [between(0, 2400)] }
 }

@@ -1,0 +1,55 @@
+import ./clinic { Session }
+import ./roster { Agreement, CallTerms }
+import ./samples { at, between, off_duty, tired, usual_agreement }
+
+fn one_day(nurses: [Nurse], needs: Int = 1, agreement: Agreement = usual_agreement) -> Roster {
+  Roster {
+    agreement,
+    nurses,
+    clinic: [Session { hours: between(830, 1700), needs, opens_with: 1 }],
+  }
+}
+
+test "closed and short minutes are counted from the given time" {
+  found = plan(one_day([tired("Ann"), tired("Bo")], needs: 2), Request { from: at(1000) })
+  expect found.closed == Change { before: 60, after: 0 }
+  expect found.short == Change { before: 0, after: 420 }
+  expect found.outcome.clinic[0].opens_at == at(1000)
+}
+
+test "wages that were owed anyway aren't an extra cost" {
+  // All 8h30 are paid twice over, where they'd have been paid once.
+  expect plan(one_day([tired("Ann")]), Request { from: 0 }).extra_cost == 510
+
+  // Off shift, no wages were owed.
+  expect plan(one_day([off_duty("Ann")]), Request { from: 0 }).extra_cost == 765
+}
+
+test "each nurse's wages that were owed anyway are rounded once, and up from half a cent" {
+  // From 10:59 to 11:01, each total rises from 0.75 to 0.77, and half a cent of that was owed.
+  nurses = ["Ann", "Bo"].map(name => Nurse {
+    ..tired(name),
+    hourly_wage: 0.3,
+    shifts: [between(830, 1101)],
+  })
+
+  expect plan(one_day(nurses, needs: 2), Request { from: at(1059), aim: :full }).extra_cost == 0.02
+}
+
+test "an order can save money, since a call at work starts no minimum" {
+  ann = Nurse { ..off_duty("Ann"), available: [between(830, 900)], phone: [between(859, 900)] }
+  agreement = Agreement { ..usual_agreement, phone: CallTerms { minimum_minutes: 60, rate: 1 } }
+  expect plan(one_day([ann], agreement: agreement), Request { from: 0 }).extra_cost == 45 - 60
+}
+
+test "a roster that assess refuses is refused, as is a cost that's too large to add up" {
+  expect plan(one_day([tired("Ann"), tired("ann")]), Request {
+    from: 0,
+  }) fails Problem.repeated_name("ann")
+
+  nurses = List.filled_by(9, n => Nurse { ..off_duty("{n}"), hourly_wage: 900_000_000_000_000 })
+  expect plan(one_day(nurses, needs: 9), Request {
+    from: 0,
+    aim: :full,
+  }) fails Problem.cost_too_large
+}
