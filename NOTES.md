@@ -81,7 +81,8 @@ What's refused
 - Clinic spans that share a minute.
 - A field that isn't known, or a span that doesn't end after it begins.
 - Times that go outside the years 1 to 9998, with a nurse's rest window and minimums on either side.
-  That includes `available`, so that any order can be entered.
+  That includes `available`, so that any order can be entered. A `--cover` time outside those years
+  is a bad time.
 - Pay that's too large to work out, which takes a wage over 1,000,000 an hour or a rate over 100.
   A plan is also refused if its extra cost is too large to add up.
 - A time that isn't a whole minute, one that the clocks skip, and one that they repeat unless it has

@@ -3,6 +3,8 @@ import server/scenarios { CommandResult, run_command, start_command }
 
 const example: [u8] = embed "../examples/night.json"
 const example_report: [u8] = embed "../examples/night.txt"
+const morning: [u8] = embed "../examples/morning.json"
+const morning_plan: [u8] = embed "../examples/morning.txt"
 const two_days: [u8] = embed "../examples/two-days.json"
 const two_days_report: [u8] = embed "../examples/two-days.txt"
 
@@ -334,6 +336,310 @@ test "being available changes no report, and its spans are checked like any othe
   )
 }
 
+const at_seven = `--cover "2027-01-08 07:00"`
+
+fn expect_plan(arguments: Str, roster: Str, expected: Str) {
+  with_tool(() => {
+    expect run_command(arguments, input: roster) == CommandResult { stdout: "{expected}\n" }
+  })
+}
+
+test "the morning in the README is covered by the better rested nurse" with scenarios {
+  expect_plan(at_seven, text_of(morning), text_of(morning_plan).trim_end())
+}
+
+test "with --full, both nurses are kept all day" with scenarios {
+  expect_plan("{at_seven} --full", text_of(morning), """
+    Cover from 2027-01-08 07:00
+      order in Marc 2027-01-08 08:30 to 17:00, longest rest 4h45
+      order in Siasi 2027-01-08 08:30 to 17:00, longest rest 5h30
+      closed 2h30 before, 0h00 after
+      short 1h00 before, 0h00 after
+      extra cost 981.75
+
+    Clinic 2027-01-08 08:30 to 17:00: opens on time
+      fully staffed
+
+    Marc
+      Minimum for callout 2027-01-08 02:15 to 06:15
+        callout 2027-01-08 02:15 to 04:00
+      Shift 2027-01-08 08:30, longest rest 4h45: protected until 2027-01-09 01:00
+      Worked before rest was complete 2027-01-08 08:30 to 17:00
+      Callout pay  4h00  x 1.50   333.00
+      Higher rate  8h30  x 2.00   943.50
+      Total                      1276.50
+
+    Siasi
+      Minimum for phone advice 2027-01-07 22:10 to 22:40
+        phone advice 2027-01-07 22:10 to 22:20
+      Minimum for callout 2027-01-07 23:30 to 2027-01-08 03:30
+        callout 2027-01-07 23:30 to 2027-01-08 00:15
+        callout 2027-01-08 02:00 to 03:00
+      Shift 2027-01-08 08:30, longest rest 5h30: protected until 2027-01-09 01:00
+      Worked before rest was complete 2027-01-08 08:30 to 17:00
+      Callout pay  4h00  x 1.50   360.00
+      Phone pay    0h30  x 1.00    30.00
+      Higher rate  8h30  x 2.00  1020.00
+      Total                      1410.00
+    """)
+}
+
+test "a plan can begin partway through the morning, and spare a nurse" with scenarios {
+  expect_plan(`--cover "2027-01-08 09:05" --spare siasi`, text_of(morning), """
+    Cover from 2027-01-08 09:05
+      order in Marc 2027-01-08 09:05 to 11:00, longest rest 5h05
+      closed 1h55 before, 0h00 after
+      short 1h00 before, 7h55 after
+      extra cost 106.38
+
+    Clinic 2027-01-08 08:30 to 17:00: opens late, at 2027-01-08 09:05
+      closed 2027-01-08 08:30 to 09:05, with 0 of 2 nurses
+      short 2027-01-08 09:05 to 17:00, with 1 of 2 nurses
+
+    Marc
+      Minimum for callout 2027-01-08 02:15 to 06:15
+        callout 2027-01-08 02:15 to 04:00
+      Shift 2027-01-08 08:30, longest rest 4h45: protected until 2027-01-08 19:00
+      Worked before rest was complete 2027-01-08 09:05 to 11:00
+      Lost to rest 2027-01-08 08:30 to 09:05
+      Lost to rest 2027-01-08 11:00 to 17:00
+      Callout pay  4h00  x 1.50  333.00
+      Higher rate  1h55  x 2.00  212.75
+      Rest pay     6h35  x 1.00  365.38
+      Total                      911.13
+
+    Siasi
+      Minimum for phone advice 2027-01-07 22:10 to 22:40
+        phone advice 2027-01-07 22:10 to 22:20
+      Minimum for callout 2027-01-07 23:30 to 2027-01-08 03:30
+        callout 2027-01-07 23:30 to 2027-01-08 00:15
+        callout 2027-01-08 02:00 to 03:00
+      Shift 2027-01-08 08:30, longest rest 5h30: protected until 2027-01-08 11:00
+      Lost to rest 2027-01-08 08:30 to 11:00
+      Callout pay  4h00  x 1.50  360.00
+      Phone pay    0h30  x 1.00   30.00
+      Rest pay     2h30  x 1.00  150.00
+      Total                      540.00
+    """)
+}
+
+test "with everyone spared, there are no orders" with scenarios {
+  expect_plan("{at_seven} --spare Marc --spare Siasi", text_of(morning), """
+    Cover from 2027-01-08 07:00
+      no orders
+      closed 2h30 before, 2h30 after
+      short 1h00 before, 1h00 after
+      extra cost 0.00
+
+    Clinic 2027-01-08 08:30 to 17:00: opens late, at 2027-01-08 11:00
+      closed 2027-01-08 08:30 to 11:00, with 0 of 2 nurses
+      short 2027-01-08 11:00 to 12:00, with 1 of 2 nurses
+
+    Marc
+      Minimum for callout 2027-01-08 02:15 to 06:15
+        callout 2027-01-08 02:15 to 04:00
+      Shift 2027-01-08 08:30, longest rest 4h45: protected until 2027-01-08 12:00
+      Lost to rest 2027-01-08 08:30 to 12:00
+      Callout pay  4h00  x 1.50  333.00
+      Rest pay     3h30  x 1.00  194.25
+      Total                      527.25
+
+    Siasi
+      Minimum for phone advice 2027-01-07 22:10 to 22:40
+        phone advice 2027-01-07 22:10 to 22:20
+      Minimum for callout 2027-01-07 23:30 to 2027-01-08 03:30
+        callout 2027-01-07 23:30 to 2027-01-08 00:15
+        callout 2027-01-08 02:00 to 03:00
+      Shift 2027-01-08 08:30, longest rest 5h30: protected until 2027-01-08 11:00
+      Lost to rest 2027-01-08 08:30 to 11:00
+      Callout pay  4h00  x 1.50  360.00
+      Phone pay    0h30  x 1.00   30.00
+      Rest pay     2h30  x 1.00  150.00
+      Total                      540.00
+    """)
+}
+
+test "an order runs across clinic spans, and leads to more the next day" with scenarios {
+  later: List<(Text, Text)> = [("08 13:00", "08 22:30"), ("09 08:30", "09 12:00")]
+  clinic = [session("08 08:30", "08 10:00"), session("08 10:00", "08 12:00")]
+    + later.map(((from, to)) => session(from, to))
+  shifts = [span("08 08:30", "08 12:00")] + later.map(((from, to)) => span(from, to))
+  ann = nurse("Ann", shifts, callouts: [span("08 02:00", "08 03:00")])
+  roster =
+    roster_text(clinic, [ann], `, "break_minutes": 60`).replace("660", "900").replace("480", "660")
+  expect_plan(at_seven, roster, """
+    Cover from 2027-01-08 07:00
+      order in Ann 2027-01-08 08:30 to 12:00, longest rest 8h30
+      order in Ann 2027-01-08 13:00 to 22:30, longest rest 5h30
+      order in Ann 2027-01-09 08:30 to 12:00, longest rest 10h00
+      closed 4h30 before, 0h00 after
+      short 0h00 before, 0h00 after
+      extra cost 990.00
+
+    Clinic 2027-01-08 08:30 to 10:00: opens on time
+      fully staffed
+
+    Clinic 2027-01-08 10:00 to 12:00: opens on time
+      fully staffed
+
+    Clinic 2027-01-08 13:00 to 22:30: opens on time
+      fully staffed
+
+    Clinic 2027-01-09 08:30 to 12:00: opens on time
+      fully staffed
+
+    Ann
+      Minimum for callout 2027-01-08 02:00 to 06:00
+        callout 2027-01-08 02:00 to 03:00
+      Shift 2027-01-08 08:30, longest rest 8h30: protected until 2027-01-09 23:00
+      Shift 2027-01-09 08:30, longest rest 10h00: protected until 2027-01-09 23:00
+      Worked before rest was complete 2027-01-08 08:30 to 12:00
+      Worked before rest was complete 2027-01-08 13:00 to 22:30
+      Worked before rest was complete 2027-01-09 08:30 to 12:00
+      Callout pay   4h00  x 1.50   360.00
+      Higher rate  16h30  x 2.00  1980.00
+      Total                       2340.00
+    """)
+}
+
+fn siasi() -> Text {
+  nurse("Siasi", [span("08 08:30", "08 17:00")], phone: [span("07 22:10", "07 22:20")], callouts: [
+    span("07 23:30", "08 00:15"),
+    span("08 02:00", "08 03:00"),
+  ])
+}
+
+fn off_shift(name: Str, wage: Int, available: Str) -> Text {
+  "\{ \"name\": \"{name}\", \"hourly_wage\": {wage}, \"shifts\": [], \"available\": [{available}] }"
+}
+
+test "rested nurses who are available come first, and the cheaper before the other" with scenarios {
+  nurses: List<Text> = [
+    siasi(),
+    off_shift("Lise", 62, span("08 08:00", "08 18:00")),
+    off_shift("Tom", 50, span("08 08:00", "08 10:00")),
+    `{ "name": "Bo", "hourly_wage": 40, "shifts": [] }`,
+  ]
+
+  expect_plan(at_seven, roster_text([session("08 08:30", "08 17:00")], nurses), """
+    Cover from 2027-01-08 07:00
+      order in Tom 2027-01-08 08:30 to 10:00, longest rest 11h00
+      order in Lise 2027-01-08 10:00 to 11:00, longest rest 11h00
+      closed 2h30 before, 0h00 after
+      short 0h00 before, 0h00 after
+      extra cost 205.50
+
+    Clinic 2027-01-08 08:30 to 17:00: opens on time
+      fully staffed
+
+    Siasi
+      Minimum for phone advice 2027-01-07 22:10 to 22:40
+        phone advice 2027-01-07 22:10 to 22:20
+      Minimum for callout 2027-01-07 23:30 to 2027-01-08 03:30
+        callout 2027-01-07 23:30 to 2027-01-08 00:15
+        callout 2027-01-08 02:00 to 03:00
+      Shift 2027-01-08 08:30, longest rest 5h30: protected until 2027-01-08 11:00
+      Lost to rest 2027-01-08 08:30 to 11:00
+      Callout pay  4h00  x 1.50  360.00
+      Phone pay    0h30  x 1.00   30.00
+      Rest pay     2h30  x 1.00  150.00
+      Total                      540.00
+
+    Lise
+      Callout pay  1h00  x 1.50  93.00
+      Total                      93.00
+
+    Tom
+      Callout pay  1h30  x 1.50  112.50
+      Total                      112.50
+
+    Bo
+      Total      0.00
+    """)
+}
+
+test "nobody is ordered in until there are enough to open" with scenarios {
+  clinic = span("08 08:30", "08 17:00", `, "needs": 2, "opens_with": 2`)
+  marc = nurse("Marc", [span("08 08:30", "08 17:00")], callouts: [span("08 04:00", "08 09:30")])
+  expect_plan(at_seven, roster_text([clinic], [siasi(), marc.replace("60", "55.5")]), """
+    Cover from 2027-01-08 07:00
+      order in Siasi 2027-01-08 09:30 to 17:00, longest rest 6h30
+      order in Marc 2027-01-08 09:30 to 17:00, longest rest 5h30
+      closed 8h30 before, 1h00 after
+      short 0h00 before, 0h00 after
+      extra cost 866.25
+
+    Clinic 2027-01-08 08:30 to 17:00: opens late, at 2027-01-08 09:30
+      closed 2027-01-08 08:30 to 09:30, with 0 of 2 nurses
+
+    Siasi
+      Minimum for phone advice 2027-01-07 22:10 to 22:40
+        phone advice 2027-01-07 22:10 to 22:20
+      Minimum for callout 2027-01-07 23:30 to 2027-01-08 03:30
+        callout 2027-01-07 23:30 to 2027-01-08 00:15
+        callout 2027-01-08 02:00 to 03:00
+      Shift 2027-01-08 08:30, longest rest 5h30: protected until 2027-01-09 01:00
+      Worked before rest was complete 2027-01-08 09:30 to 17:00
+      Lost to rest 2027-01-08 08:30 to 09:30
+      Callout pay  4h00  x 1.50   360.00
+      Phone pay    0h30  x 1.00    30.00
+      Higher rate  7h30  x 2.00   900.00
+      Rest pay     1h00  x 1.00    60.00
+      Total                      1350.00
+
+    Marc
+      Minimum for callout 2027-01-08 04:00 to 08:00
+        callout 2027-01-08 04:00 to 09:30
+      Shift 2027-01-08 08:30, longest rest 6h30: protected until 2027-01-09 01:00
+      Worked before rest was complete 2027-01-08 08:30 to 17:00
+      Callout pay  4h30  x 1.50   374.63
+      Higher rate  8h30  x 2.00   943.50
+      Total                      1318.13
+    """)
+}
+
+test "a bad time, an unknown name or an option without --cover exits with 2" with scenarios {
+  with_tool(() => {
+    (arguments, reason) = each(
+      ("{at_seven} --spare Marcel", "--spare: no nurse is named Marcel"),
+      ("--cover 7am", `--cover: "7am" isn't a time like 2027-01-08 08:30`),
+      (
+        `--cover "2027-03-14 02:30"`,
+        `--cover: "2027-03-14 02:30" never happens, because the clocks go forward`,
+      ),
+      (`--cover "9999-12-31 23:59"`, `--cover: "9999-12-31 23:59" is outside the years 1 to 9998`),
+      ("--full", "--full needs --cover (see --help)"),
+      ("--spare Marc", "--spare needs --cover (see --help)"),
+    )
+
+    expect run_command(arguments, input: morning)
+      == CommandResult { exit_code: 2, stderr: "callouts: {reason}\n" }
+  })
+}
+
+test "a mistake in the roster still exits with 1 under --cover" with scenarios {
+  with_tool(() => {
+    expect run_command(at_seven, input: morning.replace("Marc", "Siasi"))
+      == CommandResult { exit_code: 1, stderr: "callouts: two nurses are named Siasi\n" }
+  })
+}
+
+test "a small saving has a minus sign, and a name can't add a line to the plan" with scenarios {
+  // Two minutes at the callout rate come to 0.03, and take the place of a phone minimum of 0.30.
+  ann = off_shift(`Ann\nBo`, 60, span("08 08:30", "08 08:32"))
+    .replace("60,", "0.6, \"phone\": [{span("08 08:31", "08 08:32")}],")
+  with_tool(() => {
+    lines = run_command(
+      at_seven,
+      input: roster_text([session("08 08:30", "08 17:00")], [ann]),
+    ).stdout
+      .lines()
+      .map(line => copy line)
+    expect lines[1] == "  order in Ann\u{FFFD}Bo 2027-01-08 08:30 to 08:32, longest rest 11h00"
+    expect lines[4] == "  extra cost -0.27"
+  })
+}
+
 // Changes one byte of the example, or truncates it there.
 test "damaged input is reported on or refused, without a panic" (position: u16, new_byte: u8?) {
   var input = copy example
@@ -342,6 +648,9 @@ test "damaged input is reported on or refused, without a panic" (position: u16, 
   station = roster_file.read(input) catch _ { return }
   outcome = callouts.assess(station.roster) catch _ { return }
   expect report.write(station.zone, outcome).contains("Total")
+
+  plan = cover.plan(station.roster, orders.Request { from: calendar.from, aim: :full })
+  expect report.write_plan(station.zone, plan).contains("extra cost")
 }
 
 test "a reader that goes away ends the tool with 141" with scenarios {

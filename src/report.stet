@@ -5,6 +5,7 @@ import zone { Zone }
 import ./callouts { NurseOutcome, Outcome }
 import ./calls
 import ./clinic
+import ./cover
 import ./pay
 import ./rest
 import ./timeline { Minutes }
@@ -14,6 +15,22 @@ pub fn write(station: Zone, outcome: Outcome) -> Text {
   sessions = outcome.clinic.map(staffing => clinic_section(station, staffing))
   nurses = outcome.nurses.map(nurse => nurse_section(station, nurse))
   (sessions + nurses).join("\n")
+}
+
+// The plan, and then the usual report for the roster with its orders added.
+pub fn write_plan(station: Zone, plan: cover.Plan) -> Text {
+  var text = "Cover from {show(station, plan.from)}\n"
+  for order in plan.orders {
+    name = printf.replace_control_chars(plan.outcome.nurses[order.nurse].name)
+    times = show_span(station, order.span)
+    text.add("  order in {name} {times}, longest rest {hours(order.longest_rest)}\n")
+  }
+
+  if plan.orders.is_empty() { text.add("  no orders\n") }
+  text.add("  closed {hours(plan.closed.before)} before, {hours(plan.closed.after)} after\n")
+  text.add("  short {hours(plan.short.before)} before, {hours(plan.short.after)} after\n")
+  text.add("  extra cost {plan.extra_cost.text()}\n\n")
+  text + write(station, plan.outcome)
 }
 
 fn clinic_section(station: Zone, staffing: clinic.Staffing) -> Text {
