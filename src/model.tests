@@ -171,7 +171,7 @@ fn mornings(rules: rest.Rules, nurse: Nurse, states: [State]) -> List<rest.Morni
   found
 }
 
-fn draw_spans(edit rng: random.Rng, most: Size, longest: Size) -> List<Span> {
+pub fn draw_spans(edit rng: random.Rng, most: Size, longest: Size) -> List<Span> {
   var spans = List<Span>()
   for _ in 0..rng.below(most + 1) {
     from = rng.below(70)
@@ -195,7 +195,7 @@ fn draw_session(edit rng: random.Rng) -> clinic.Session {
   clinic.Session { hours, needs, opens_with: 1 + rng.below(needs) }
 }
 
-fn draw_roster(edit rng: random.Rng) -> Roster {
+pub fn draw_roster(edit rng: random.Rng) -> Roster {
   needed = 1 + rng.below(12)
   callout = draw_terms(edit rng, 10)
   phone = draw_terms(edit rng, 6)
