@@ -99,6 +99,17 @@ pub fn staffing(session: Session, presence: [Timeline]) -> Staffing {
   Staffing { session, opens_at: opening?.span.from, shortages }
 }
 
+// The minutes of these hours in which more than `count` nurses are in the clinic.
+pub fn time_with_more_than(count: Int, hours: Span, presence: [Timeline]) -> Timeline {
+  claim every minute: Minute {
+    result.holds(minute) == (hours.has(minute) and head_count(presence, minute) > count)
+  }
+
+  Timeline.of(
+    levels(hours, presence).filter(level => level.present > count).map(level => level.span)
+  )
+}
+
 data Level { span: Span, present: Int }
 
 // Splits the hours wherever the number of nurses changes.

@@ -1,9 +1,12 @@
 // The library's entry point for a plan: whom to order in, what that changes, and what it costs.
+part cover_checks
+
 import ./callouts { NurseOutcome, Outcome }
-import ./orders { Order, Request }
+import ./clinic { Session }
+import ./orders { Aim, Order, Request }
 import ./pay { Money }
 import ./roster { Nurse, Problem, Roster }
-import ./timeline { Minute, Minutes, Timeline }
+import ./timeline { Minute, Minutes, Span, Timeline, covers }
 
 // Clinic minutes from the plan's start on, without its orders and with them.
 pub data Change { before: Minutes, after: Minutes }
@@ -20,9 +23,28 @@ pub data Plan {
 
 // It fails as `assess` does, or with an `orders.UnknownNurse`.
 pub fn plan(roster: Roster, request: Request) -> Plan uses nothing {
+  // Rules 9 and 10.
+  claim if succeeds {
+    closes_nothing(roster.clinic, callouts.assess(roster), result.outcome)
+  }
+
+  claim if succeeds {
+    wastes_nobody(roster.clinic, request.aim, result.orders, result.outcome)
+  }
+
+  // Rule 11.
+  claim if succeeds {
+    result.outcome == callouts.assess(with_orders(roster, result.orders))
+  }
+
   before = callouts.assess(roster)
   planned = orders.work_out(roster, request)
   after = callouts.assess(with_orders(roster, planned))
+  if not stays_open(roster.clinic, before, after) { panic("the plan would close the clinic") }
+  if not are_all_needed(roster.clinic, request.aim, planned, after) {
+    panic("the plan orders in a nurse who isn't needed")
+  }
+
   Plan {
     from: request.from,
     orders: planned,
@@ -40,9 +62,29 @@ pub fn plan(roster: Roster, request: Request) -> Plan uses nothing {
 }
 
 fn with_orders(roster: Roster, planned: [Order]) -> Roster {
+  // Each nurse's orders go at the end of their `ordered_in`, and nothing else changes.
+  claim result == Roster { ..roster, nurses: result.nurses }
+  claim result.nurses.size == roster.nurses.size and every place, nurse in roster.nurses {
+    spec entered = result.nurses[place]
+    entered == Nurse { ..nurse, ordered_in: entered.ordered_in }
+      and entered.ordered_in == nurse.ordered_in + spans_for(place, planned)
+  }
+
   var nurses = roster.nurses
-  for order in planned { nurses[order.nurse].ordered_in.push(order.span) }
+  for at, order in planned {
+    invariant nurses.size == roster.nurses.size and every place, nurse in roster.nurses {
+      nurses[place] == Nurse { ..nurse, ordered_in: nurses[place].ordered_in }
+        and nurses[place].ordered_in == nurse.ordered_in + spans_for(place, planned[..at])
+    }
+
+    nurses[order.nurse].ordered_in.push(order.span)
+  }
+
   Roster { ..roster, nurses }
+}
+
+spec fn spans_for(nurse: Int, planned: [Order]) -> [Span] {
+  planned.filter(order => order.nurse == nurse).map(order => order.span)
 }
 
 // The minutes that the report marks as closed, or else as short.

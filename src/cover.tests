@@ -1,4 +1,3 @@
-import ./clinic { Session }
 import ./roster { Agreement, CallTerms }
 import ./samples { at, between, off_duty, tired, usual_agreement }
 
@@ -52,4 +51,32 @@ test "a roster that assess refuses is refused, as is a cost that's too large to 
     from: 0,
     aim: :full,
   }) fails Problem.cost_too_large
+}
+
+// What the two checks make of ordering the first nurse in for this span.
+fn verdicts(roster: Roster, span: Span, aim: Aim = :open) -> (Bool, Bool) {
+  planned = [Order { nurse: 0, span, longest_rest: 0 }]
+  after = callouts.assess(with_orders(roster, planned))
+  (
+    stays_open(roster.clinic, callouts.assess(roster), after),
+    are_all_needed(roster.clinic, aim, planned, after),
+  )
+}
+
+test "the obvious guess, an order until the return time, is seen to close the afternoon" {
+  expect verdicts(one_day([tired("Ann")]), between(830, each(1100, 1659))) == (false, true)
+  expect verdicts(one_day([tired("Ann")]), between(830, 1700)) == (true, true)
+}
+
+test "an order is seen to be wasted if it's a minute too long, or the clinic stays closed" {
+  pair = one_day([tired("Ann"), tired("Bo")], needs: 2)
+  expect verdicts(pair, between(830, 1100)) == (true, true)
+  expect verdicts(pair, each(between(829, 1100), between(830, 1101))) == (true, false)
+  expect verdicts(pair, between(830, 1101), aim: :full) == (true, true)
+
+  both = Session { hours: between(830, 1100), needs: 2, opens_with: 2 }
+  expect verdicts(Roster { ..pair, clinic: [both] }, between(830, 1100)) == (true, false)
+
+  called_away = Nurse { ..off_duty("Ann"), callouts: [between(1200, 1300)] }
+  expect verdicts(one_day([called_away, tired("Bo")]), between(1200, 1300)) == (true, false)
 }

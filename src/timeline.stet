@@ -177,6 +177,12 @@ pub fn Timeline.has(self, minute: Minute) -> Bool {
   @run_at(minute) is not none
 }
 
+pub fn Timeline.has_all(self, span: Span) -> Bool {
+  claim result == covers_all(@spans, span.from, span.to)
+
+  @run_at(span.from) is some(run) and span.to <= run.to
+}
+
 // The first time after this minute at which a run begins or ends.
 pub fn Timeline.next_change(self, minute: Minute) -> Minute? {
   run = try @spans.get(@spans.partition_point(each => each.to <= minute))
