@@ -109,9 +109,25 @@ fn choose_now(
   choose(candidates, aim.headcount(session) - present, session.opens_with - present)
 }
 
+spec fn is_preferred(one: Candidate, other: Candidate) -> Bool {
+  if one.since_order != other.since_order { return one.since_order < other.since_order }
+  if one.longest_rest != other.longest_rest { return one.longest_rest > other.longest_rest }
+  if one.wage != other.wage { return one.wage < other.wage }
+  one.nurse < other.nurse
+}
+
 // Takes as many as are `missing`, or all if there are too few, but nobody if the clinic would still
 // be closed.
 fn choose(candidates: [Candidate], missing: Size, missing_to_open: Int) -> List<Candidate> {
+  claim result.size
+    == if candidates.size < missing_to_open { 0 } else { min(missing, candidates.size) }
+  claim every chosen in result { candidates.has(chosen) }
+
+  // Nobody is passed over for a nurse who comes after them.
+  claim every chosen in result {
+    every other in candidates { result.has(other) or is_preferred(chosen, other) }
+  }
+
   if candidates.size < missing_to_open { return [] }
   var ranked =
     candidates.sorted_by(each => (each.since_order, -each.longest_rest, each.wage, each.nurse))
