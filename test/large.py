@@ -4,6 +4,8 @@ import datetime
 import itertools
 import json
 import os
+import random
+import re
 import subprocess
 
 NIGHTS, NURSES = 3650, 20
@@ -33,9 +35,10 @@ roster = {
 }
 
 
-def run(**changes):
+def run(*arguments, **changes):
     text = json.dumps(dict(roster, **changes))
-    return subprocess.run([os.environ["PROGRAM"]], input=text, capture_output=True, text=True)
+    command = [os.environ["PROGRAM"], *arguments]
+    return subprocess.run(command, input=text, capture_output=True, text=True)
 
 
 def each_day(*lines):
@@ -112,3 +115,53 @@ split = dict(nurse, name="Bo", shifts=nurse["shifts"] + [evening])
 expect_refusal(
     run(nurses=roster["nurses"] + [split]), f"Bo's gap between shifts, {days[-1]} 17:00 to 18:00,"
 )
+
+# Each morning, the first two nurses cover until the others are back, for 150 each.
+plan = [
+    f"Cover from {days[0]} 07:00",
+    *each_day(
+        "  order in Nurse 0 {} 08:30 to 11:00, longest rest 5h30",
+        "  order in Nurse 1 {} 08:30 to 11:00, longest rest 5h30",
+    ),
+    "  closed 9125h00 before, 0h00 after",
+    "  short 0h00 before, 0h00 after",
+    "  extra cost 1095000.00",
+]
+entered = [dict(each, ordered_in=daily("08:30", "11:00")) for each in roster["nurses"][:2]]
+by_hand = run(nurses=entered + roster["nurses"][2:]).stdout.splitlines()
+expect_report(run("--cover", f"{days[0]} 07:00", "--full"), [plan, by_hand])
+
+
+def drawn(longest):
+    """Two calls a day, at any hour."""
+    for day in days * 2:
+        begins = datetime.datetime.combine(day, datetime.time())
+        begins += datetime.timedelta(minutes=random.randrange(24 * 60))
+        ends = begins + datetime.timedelta(minutes=random.randint(1, longest))
+        yield {"from": f"{begins}Z", "to": f"{ends}Z"}
+
+
+# The clinic never shuts, no two nurses' nights are alike, and the clocks change twenty times. The
+# orders are entered just as they were printed.
+random.seed(1)
+always = {"from": f"{days[0]} 00:00", "to": f"{days[-1]} 23:59"}
+varied = {
+    each["name"]: dict(
+        each, callouts=list(drawn(90)), phone=list(drawn(15)), available=[always], ordered_in=[]
+    )
+    for each in roster["nurses"]
+}
+station = {
+    "time_zone": "America/Iqaluit",
+    "clinic": [dict(always, needs=12, opens_with=3)],
+    "nurses": list(varied.values()),
+}
+done = run("--cover", always["from"], "--full", **station)
+plan = done.stdout.split("\n\n")[0].splitlines()
+assert len(plan) > 50_000 and plan[-3].endswith(" 0h00 after"), (done.stderr, plan[-3:])
+for line in plan[1:-3]:
+    order = re.fullmatch(r"  order in (Nurse \d+) (\S+) (\S+) to (.+), longest rest \S+", line)
+    name, day, begins, ends = order.groups()
+    span = {"from": f"{day} {begins}", "to": ends if " " in ends else f"{day} {ends}"}
+    varied[name]["ordered_in"].append(span)
+expect_report(done, [plan, run(**station).stdout.splitlines()])
