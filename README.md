@@ -1,7 +1,8 @@
 # Night Callouts and Recovery
 
 Prices nurses' overnight calls, works out how broken sleep delays the next shift, and says whether
-the clinic can still open. It's a library, with a small command that drives it.
+the clinic can still open, or whom to order in so that it can. It's a library, with a small command
+that drives it.
 
     stet build
     tmp/main examples/night.json
@@ -59,6 +60,49 @@ vaccination clinic from 09:00 to 11:00 that needs a second nurse:
 If calls leave no long enough rest in the window, the nurse is owed a whole rest from their release,
 and is protected until it ends. [NOTES.md](NOTES.md) has the finer rules.
 
+## Whom to order in
+
+It's 07:00, both nurses were called out in the night, and the clinic can't open until 11:00:
+
+    tmp/main examples/morning.json --cover "2027-01-08 07:00"
+
+That prints a plan, and then [the usual report](examples/morning.txt) with its orders added:
+
+    Cover from 2027-01-08 07:00
+      order in Siasi 2027-01-08 08:30 to 12:00, longest rest 5h30
+      closed 2h30 before, 0h00 after
+      short 1h00 before, 8h30 after
+      extra cost 210.00
+
+Siasi opens the clinic, and stays until Marc is back at noon. Her rest then starts again, so the day
+is short, but never closed. To follow the plan, add its orders to `ordered_in`.
+
+| Option | Meaning |
+|-|-|
+| `--cover TIME` | Plans every clinic minute from then on. The time is written as in the roster |
+| `--full` | Aims for each span's `needs`, and not just its `opens_with` |
+| `--spare NAME` | Keeps a nurse out of the plan. It may be repeated |
+
+A bad time, an unknown name, or `--full` or `--spare` without `--cover` exits with 2.
+
+Minutes are settled in time order, so an order that restarts a rest can lead to more, that day or the
+next. When a minute is below the aim, the plan picks from the nurses who are scheduled or `available`,
+and aren't spared, on a callout or already counted. It orders in as many as are missing, or all if
+there are too few, but nobody if the clinic would still be closed. It prefers, in turn:
+
+1. The nurse who was ordered in most recently, unless that order ended `rest.minutes` ago or more.
+2. The longest unbroken rest in the `window_minutes` before that minute. Shift hours lost to rest
+   count as rest here.
+3. The lower wage.
+4. The earlier place in the roster.
+
+**The plan follows these preferences, and doesn't seek the lowest cost.**
+
+`closed` and `short` add up the minutes that the report marks so, from the given time on, without and
+with the orders. The extra cost is the rise in the nurses' totals, less the ordinary wages for shift
+minutes that now get rest pay or the higher rate, since those were owed anyway. A saving has a minus
+sign.
+
 ## The library
 
 `callouts.assess` takes a `roster.Roster` (src/roster.stet), whose times are minutes since 1970 in
@@ -75,6 +119,10 @@ pub fn print_pay(json: [u8]) {
   for nurse in outcome.nurses { Console.print("{nurse.name}: {nurse.pay.total}") }
 }
 ```
+
+`cover.plan(roster, orders.Request { from, aim: :full, spared: ["Marc"] })` returns the orders, the
+closed and short minutes, the extra cost and the outcome with the orders added. It fails as `assess`
+does, or with an `orders.UnknownNurse`.
 
 ## What's proved, and what's tested
 
@@ -109,9 +157,23 @@ exact statements start at `assess` and in [src/promises.stet](src/promises.stet)
   with room for rest and minimums, go outside the years 1 to 9998. No other roster is refused, as
   long as wages are at most 1,000,000 an hour and rates at most 100.
 
-The proofs stop at `assess`, and they take the reading of the spec that NOTES.md gives.
-These are only tested:
+For `cover.plan`:
 
+- **Checked on every call.** A plan closes no minute that would have been open. In each minute of an
+  order, the nurse is counted in a clinic that's open, and would miss its aim with one nurse fewer.
+  It's proved that no plan is returned unless it meets both. One that didn't would stop the program,
+  and it's only tested that this doesn't happen.
+- **Proved.** The outcome under a plan is what `assess` gives for the roster with those orders added to
+  `ordered_in`, and nothing else changed.
+- **Proved.** Given a minute's candidates and how many are missing, the right number are taken, in
+  order of preference. Finding the candidates, their rest and last order, and how many are missing is
+  only tested, as is how long a choice stands.
+
+The proofs stop at `assess` and `cover.plan`, and they take the reading of the spec that NOTES.md
+gives. These are only tested:
+
+- That a plan has all the orders that it should, and none for a nurse who is spared or neither
+  scheduled nor available. So are its hours, its extra cost and its text.
 - Reading the JSON, times on the station's clock, the report's text, the reason given for a refusal,
   and the exit codes. [A second example](examples/two-days.json) crosses a clock change.
 - That `assess` doesn't crash. Arithmetic and indexes that aren't proved safe are checked at run time,
@@ -123,3 +185,6 @@ These are only tested:
 The whole library is also compared with a minute-by-minute model on 3,000 rosters, with varied wages,
 rates and minimums. Every line of the report is compared with a second model on 200 long rosters, and
 checked on ten years of nights for twenty nurses, which take under a second.
+
+Plans are compared with a third model on 5,000 rosters. Ten years of broken nights for twenty nurses
+are planned in a second or two, and entering those orders as printed gives the same report.
