@@ -188,11 +188,6 @@ pub proof fn only_minutes_matter(
       == is_owed_rest(rules, given_shifts, given_work, recovery.required.spans, minute)
   }
 
-  prove every end: Minute {
-    recovery.completes_rest(rules, work.spans, end)
-      == recovery.completes_rest(rules, given_work, end)
-  }
-
   prove every morning in listed { morning.is_right(rules, given_shifts, given_work, recovery) } by {
     prove morning.is_right(rules, shifts.spans, work.spans, recovery)
     prove not has_rest(
