@@ -2,9 +2,13 @@
 
 ## Open questions about the spec
 
-1. Is the nurse who was "ordered in most recently" the one whose order ended last, or began last?
-   The plan takes the one that ended last. So if two are both still in and only one is needed, they
-   tie, and the one with the longer rest stays.
+1. Should a callout with its own minimum earn more when it begins inside another callout's? Rule 1
+   says that it starts none, so its own is ignored, and doesn't lengthen the first. A six-hour
+   medevac that begins 50 minutes into a one-hour minimum is paid as worked once that hour is up.
+2. Should it start its own when it begins during or straight after another callout, with no minimum
+   running? The nurse was never released, so it starts none, like any other callout.
+3. Which minimum applies when callouts begin in the same minute? Rule 13 means that it can't be the
+   first listed, so it's the longest.
 
 ## Rules that must always hold
 
@@ -21,6 +25,9 @@
 10. A plan orders nobody in for a minute when the clinic stays closed, or would meet its aim without
     that nurse.
 11. The report under a plan is just what entering its orders as `ordered_in` would give.
+12. A callout's own minimum changes nobody's rest or return time, nor the clinic's staffing, nor whom
+    a plan orders in.
+13. The order in which callouts are listed changes nobody's pay.
 
 ## Other rules
 
@@ -28,6 +35,8 @@ Calls
 - A minimum runs from the start of the call that opened it. Later calls don't extend it, and any
   minutes that they run past it are paid as worked.
 - A callout just as a minimum ends starts another, unless it follows straight on from a callout.
+- Callouts that begin in the same minute share the longest of their minimums, counting the
+  agreement's for one that gives none. They're listed with the longest minimum first.
 - A callout inside a phone call's minimum starts its own. The minutes that they share are paid once.
 - Phone advice that begins in a callout's minimum, or during or straight after a callout, starts no
   minimum.
@@ -66,6 +75,8 @@ The clinic
 
 A plan for cover
 - Whether a nurse is needed in a minute is judged with the plan's earlier orders in place.
+- The nurse who was "ordered in most recently" is the one whose order ended last. Two who are both
+  still in tie.
 - An order in the roster only makes a nurse the most recent once it has happened.
 - A new order that touches one in the roster is listed with just its new minutes.
 - A spared nurse still works their shifts, and any orders that the roster gives them.
@@ -78,11 +89,14 @@ What's refused
 - Two nurses with the same name, ignoring case, spaces at either end and how an accent was typed.
 - A gap between a nurse's shifts that's shorter than the required rest, unless `break_minutes` is
   given. A `break_minutes` of `null` counts as left out.
+- A `break_minutes` that isn't less than `rest.minutes`.
 - Clinic spans that share a minute.
 - A field that isn't known, or a span that doesn't end after it begins.
 - Times that go outside the years 1 to 9998, with a nurse's rest window and minimums on either side.
   That includes `available`, so that any order can be entered. A `--cover` time outside those years
   is a bad time.
+- A callout's own minimum that would run past the year 9998 from that callout's start, even if the
+  callout starts no minimum.
 - Pay that's too large to work out, which takes a wage over 1,000,000 an hour or a rate over 100.
   A plan is also refused if its extra cost is too large to add up.
 - A time that isn't a whole minute, one that the clocks skip, and one that they repeat unless it has

@@ -29,7 +29,7 @@ it, and any earlier calls whose rest or minimum is still running.
 | `agreement.callout`, `.phone` | The `minimum_minutes` that such a call is paid for, and its `rate` |
 | `agreement.rest.minutes` | The unbroken rest that a nurse needs before a working day |
 | `agreement.rest.window_minutes` | Rest only counts within this long before the day begins |
-| `agreement.rest.break_minutes` | Shifts no further apart than this are one day. See below for when it's required |
+| `agreement.rest.break_minutes` | Shifts no further apart than this are one day. It must be less than `rest.minutes`. See below for when it's required |
 | `agreement.rest.phone_is_work` | If false, phone advice neither breaks rest nor earns the higher rate (default true) |
 | `agreement.higher_rate` | The rate for work before required rest is complete |
 | `clinic` | Spans of opening hours, each with how many nurses it `needs`, and the fewest it `opens_with` |
