@@ -79,7 +79,7 @@ fn assess_nurse(agreement: Agreement, nurse: Nurse) -> NurseOutcome {
   claim if succeeds { result.takes_no_break_for_a_night(agreement, nurse) }
 
   shifts = Timeline.of(nurse.shifts)
-  on_callout = Timeline.of(nurse.callouts)
+  on_callout = Timeline.of(nurse.callout_spans())
   on_phone = Timeline.of(nurse.phone)
   ordered_in = Timeline.of(nurse.ordered_in)
   in_person = on_callout.plus(ordered_in)
@@ -108,7 +108,7 @@ fn assess_nurse(agreement: Agreement, nurse: Nurse) -> NurseOutcome {
   time = pay.paid_time(rates, facts)
 
   // All the paid time is in the calendar, which limits what it can come to.
-  prove every span in nurse.shifts + nurse.callouts + nurse.phone + nurse.ordered_in {
+  prove every span in nurse.shifts + nurse.callout_spans() + nurse.phone + nurse.ordered_in {
     calendar.from <= span.from and span.to <= calendar.to
   }
 
@@ -173,7 +173,7 @@ fn group_calls(agreement: Agreement, nurse: Nurse, at_work: Timeline) -> List<ca
     phone: agreement.phone.minimum_minutes,
   }
 
-  callouts = nurse.callouts.map(span => Call { kind: :callout, span })
+  callouts = nurse.callout_spans().map(span => Call { kind: :callout, span })
   phone = nurse.phone.map(span => Call { kind: :phone, span })
   calls.group(minimums, callouts + phone, at_work)
 }

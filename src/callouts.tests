@@ -1,5 +1,5 @@
 import ./roster { CallTerms }
-import ./samples { Sketch, at, between, spans_of }
+import ./samples { Sketch, as_callouts, at, between, called_out, spans_of }
 import ./timeline { Span }
 
 const usual = Agreement {
@@ -25,21 +25,22 @@ test "a quiet night costs nothing, and the clinic opens on time" {
 }
 
 test "hours lost to rest are paid in full, and the clinic opens late" {
-  outcome = alone(Nurse { ..ann(), callouts: [between(200, 300)] })
+  outcome = alone(Nurse { ..ann(), callouts: [called_out(200, 300)] })
   expect outcome.nurses[0].pay.callout.amount == 360
   expect outcome.nurses[0].pay.lost_to_rest.amount == 150
   expect outcome.clinic[0].opens_at == at(1100)
 }
 
 test "a second callout in the minimum only lifts its own minutes to the higher rate" {
-  owed = alone(Nurse { ..ann(), callouts: [between(200, 300), between(400, 430)] }).nurses[0].pay
+  owed =
+    alone(Nurse { ..ann(), callouts: [called_out(200, 300), called_out(400, 430)] }).nurses[0].pay
   expect (owed.callout.minutes, owed.higher.minutes, owed.lost_to_rest.minutes) == (210, 30, 240)
   expect owed.total == 315 + 60 + 240
 }
 
 test "the higher rate goes on past the end of the rest, until the nurse is released" {
   outcome =
-    alone(Nurse { ..ann(), callouts: [between(200, 300)], ordered_in: [between(900, 1300)] })
+    alone(Nurse { ..ann(), callouts: [called_out(200, 300)], ordered_in: [between(900, 1300)] })
   owed = outcome.nurses[0].pay
   expect owed.higher.time.spans == [between(900, 1300)]
   expect owed.higher.amount == 480
@@ -63,7 +64,7 @@ test "phone advice in hours lost to rest is paid as worked, even past its minimu
     rest: rest.Rules { ..usual.rest, phone_is_work: false },
   }
 
-  nurse = Nurse { ..ann(), callouts: [between(200, 300)], phone: [between(900, 1030)] }
+  nurse = Nurse { ..ann(), callouts: [called_out(200, 300)], phone: [between(900, 1030)] }
   owed = alone(nurse, agreement).nurses[0].pay
   expect owed.phone.amount == 90
   expect owed.lost_to_rest.amount == 150
@@ -78,7 +79,7 @@ test "a roster that can't be priced is refused" {
   forever = Span { from: Int.min_value(), to: Int.max_value() }
   expect alone(Nurse { ..ann(), phone: [forever] }) fails Problem.outside_calendar("Ann")
 
-  costly = Nurse { ..ann(), hourly_wage: 900_000_000_000_000, callouts: [between(0, 100_000)] }
+  costly = Nurse { ..ann(), hourly_wage: 900_000_000_000_000, callouts: [called_out(0, 100_000)] }
   expect alone(costly) fails Problem.pay_too_large("Ann")
 }
 
@@ -117,7 +118,7 @@ test "an answer without break_minutes is the answer for every break_minutes" (
   callouts: List<Sketch>,
   minutes: ShortRest,
 ) {
-  nurse = Nurse { ..ann(), shifts: spans_of(shifts), callouts: spans_of(callouts) }
+  nurse = Nurse { ..ann(), shifts: spans_of(shifts), callouts: as_callouts(spans_of(callouts)) }
   rules = rest.Rules { minutes, window_minutes: minutes + 3 }
   outcome = alone(nurse, Agreement { ..usual, rest: rules }) catch _ { return }
   for break_minutes in 0..minutes {
@@ -153,7 +154,7 @@ test "the longest and dearest roster that's promised an answer gets one" {
     name: "Ann",
     hourly_wage: 1_000_000,
     shifts: [Span { from: from + 480, to }],
-    callouts: [Span { from, to }],
+    callouts: as_callouts([Span { from, to }]),
   }
 
   agreement = Agreement { ..usual, higher_rate: 100 }
@@ -162,9 +163,10 @@ test "the longest and dearest roster that's promised an answer gets one" {
   expect found.pay.higher.amount.units == (to - from - 480) / 60 * 100_000_000 * 100
 
   longer = each(Span { from: from - 1, to }, Span { from, to: to + 1 })
-  expect alone(Nurse { ..nurse, callouts: [longer] }, agreement) fails Problem.outside_calendar(
-    "Ann"
-  )
+  expect alone(
+    Nurse { ..nurse, callouts: as_callouts([longer]) },
+    agreement,
+  ) fails Problem.outside_calendar("Ann")
 }
 
 // The claims about refusals share this constant with the code.

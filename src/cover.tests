@@ -1,5 +1,5 @@
 import ./roster { Agreement, CallTerms }
-import ./samples { at, between, off_duty, tired, usual_agreement }
+import ./samples { at, between, called_out, off_duty, tired, usual_agreement }
 
 fn one_day(nurses: [Nurse], needs: Int = 1, agreement: Agreement = usual_agreement) -> Roster {
   Roster {
@@ -77,6 +77,6 @@ test "an order is seen to be wasted if it's a minute too long, or the clinic sta
   both = Session { hours: between(830, 1100), needs: 2, opens_with: 2 }
   expect verdicts(Roster { ..pair, clinic: [both] }, between(830, 1100)) == (true, false)
 
-  called_away = Nurse { ..off_duty("Ann"), callouts: [between(1200, 1300)] }
+  called_away = Nurse { ..off_duty("Ann"), callouts: [called_out(1200, 1300)] }
   expect verdicts(one_day([called_away, tired("Bo")]), between(1200, 1300)) == (true, false)
 }

@@ -8,7 +8,7 @@ import ./model
 import ./orders { Order, Request }
 import ./pay
 import ./roster { Nurse, Roster }
-import ./samples { is_in }
+import ./samples { as_callouts, is_in }
 import ./timeline { Minute, Span }
 
 const horizon = 100
@@ -33,7 +33,7 @@ fn last_ordered(roster: Roster, nurse: Nurse, now: Minute) -> Minute? {
 fn longest_rest(roster: Roster, nurse: Nurse, found: NurseOutcome, now: Minute) -> Int {
   var asleep = 0, longest = 0
   for minute in now - roster.agreement.rest.window_minutes..now {
-    is_busy = is_in(nurse.callouts, minute)
+    is_busy = is_in(nurse.callout_spans(), minute)
       or is_in(nurse.ordered_in, minute)
       or (is_in(nurse.shifts, minute) and not is_in(found.pay.lost_to_rest.time.spans, minute))
       or (roster.agreement.rest.phone_is_work and is_in(nurse.phone, minute))
@@ -51,7 +51,7 @@ fn settle(roster: Roster, outcome: Outcome, request: Request, now: Minute) -> Li
   for place, nurse in roster.nurses {
     found = outcome.nurses[place]
     if not is_in(nurse.shifts, now) and not is_in(nurse.available, now) { continue }
-    if request.spared.has(nurse.name) or is_in(nurse.callouts, now) { continue }
+    if request.spared.has(nurse.name) or is_in(nurse.callout_spans(), now) { continue }
     if is_in(found.in_clinic.spans, now) { continue }
     rested = longest_rest(roster, nurse, found, now)
     free.push(Order { nurse: place, span: Span { from: now, to: now + 1 }, longest_rest: rested })
@@ -143,7 +143,7 @@ fn draw_case(seed: u32) -> (Roster, Request) {
       if rng.below(2) == 0 { 555_000 } else { 1 + rng.below(999_999) }
     ),
     shifts: if rng.below(2) == 0 { usual_shifts } else { model.draw_spans(edit rng, 6, 15) },
-    callouts: model.draw_spans(edit rng, 6, if rng.below(5) == 0 { 20 } else { 4 }),
+    callouts: as_callouts(model.draw_spans(edit rng, 6, if rng.below(5) == 0 { 20 } else { 4 })),
     phone: model.draw_spans(edit rng, 5, if rng.below(5) == 0 { 20 } else { 3 }),
     ordered_in: model.draw_spans(edit rng, 2, 6),
     available: model.draw_spans(edit rng, 3, 30),

@@ -32,7 +32,7 @@ pub fn Diary.new(rules: rest.Rules, nurse: Nurse) -> Diary {
   var diary = Diary {
     shifts,
     available: Timeline.of(nurse.available),
-    on_callout: Timeline.of(nurse.callouts),
+    on_callout: Timeline.of(nurse.callout_spans()),
     ordered_in: Timeline.of(nurse.ordered_in),
     working_by_phone: Timeline.of(if rules.phone_is_work { nurse.phone } else { [] }),
     now: calendar.from,

@@ -1,4 +1,4 @@
-import ./samples { at, between }
+import ./samples { at, between, called_out }
 
 const usual = rest.Rules { minutes: 480, window_minutes: 660 }
 
@@ -7,7 +7,7 @@ fn ann() -> Nurse {
     name: "Ann",
     hourly_wage: 60,
     shifts: [between(830, 1700)],
-    callouts: [between(200, 300)],
+    callouts: [called_out(200, 300)],
   }
 }
 

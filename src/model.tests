@@ -6,7 +6,7 @@ import ./clinic
 import ./pay
 import ./rest
 import ./roster { Agreement, CallTerms, Nurse, Problem, Roster }
-import ./samples { is_in }
+import ./samples { as_callouts, is_in }
 import ./timeline { Minute, Span }
 
 const horizon = 130
@@ -15,7 +15,7 @@ const horizon = 130
 data State { is_resting: Bool, is_unrested: Bool }
 
 fn is_work(rules: rest.Rules, nurse: Nurse, minute: Minute) -> Bool {
-  is_in(nurse.callouts + nurse.ordered_in, minute)
+  is_in(nurse.callout_spans() + nurse.ordered_in, minute)
     or (rules.phone_is_work and is_in(nurse.phone, minute))
 }
 
@@ -93,8 +93,8 @@ fn start_minimum(edit started: List<Span>, terms: CallTerms, now: Minute) {
 fn minimums(agreement: Agreement, nurse: Nurse, states: [State]) -> (List<Span>, List<Span>) {
   var callout = List<Span>(), phone = List<Span>()
   for now, state in states {
-    if is_at_work(nurse, state, now) or is_covered(callout, nurse.callouts, now) { continue }
-    if is_in(nurse.callouts, now) {
+    if is_at_work(nurse, state, now) or is_covered(callout, nurse.callout_spans(), now) { continue }
+    if is_in(nurse.callout_spans(), now) {
       start_minimum(edit callout, agreement.callout, now)
     } else if is_in(nurse.phone, now) and not is_covered(phone, nurse.phone, now) {
       start_minimum(edit phone, agreement.phone, now)
@@ -117,7 +117,7 @@ fn expect_pay(agreement: Agreement, nurse: Nurse, states: [State], found: callou
     if is_scheduled and state.is_resting { lost.push(minute) }
     if state.is_unrested and not is_scheduled { continue }
 
-    is_in_person = is_in(nurse.callouts + nurse.ordered_in, minute)
+    is_in_person = is_in(nurse.callout_spans() + nurse.ordered_in, minute)
     is_own_time = not is_scheduled or state.is_resting
     earns_callout = is_in(callout_minimums, minute) or (is_in_person and is_own_time)
     earns_phone = is_in(phone_minimums, minute) or (is_in(nurse.phone, minute) and is_own_time)
@@ -219,7 +219,7 @@ pub fn draw_roster(edit rng: random.Rng) -> Roster {
       name,
       hourly_wage: pay.FineMoney.units(1 + rng.below(1_000_000)),
       shifts: draw_spans(edit rng, 5, 15),
-      callouts: draw_spans(edit rng, 6, if rng.below(5) == 0 { 30 } else { 5 }),
+      callouts: as_callouts(draw_spans(edit rng, 6, if rng.below(5) == 0 { 30 } else { 5 })),
       phone: draw_spans(edit rng, 6, 3),
       ordered_in: draw_spans(edit rng, 2, 8),
     })
@@ -298,7 +298,7 @@ fn expect_agreement(roster: Roster) {
     expect outcome.nurses[index].mornings == mornings(roster.agreement.rest, nurse, states)
     expect_pay(roster.agreement, nurse, states, outcome.nurses[index])
     for minute, state in states {
-      if is_at_work(nurse, state, minute) and not is_in(nurse.callouts, minute) {
+      if is_at_work(nurse, state, minute) and not is_in(nurse.callout_spans(), minute) {
         present[minute] += 1
       }
     }

@@ -1,5 +1,5 @@
 import ./roster { Nurse }
-import ./samples { at, between, off_duty, tired, usual_agreement }
+import ./samples { at, between, called_out, off_duty, tired, usual_agreement }
 
 fn orders_for(
   nurses: [Nurse],
@@ -50,7 +50,7 @@ test "an earlier order comes first, unless it ended a whole rest ago" {
 test "a new order stops for a callout, and leaves out the roster's own" {
   ann = Nurse {
     ..tired("Ann"),
-    callouts: [between(200, 300), between(900, 1000)],
+    callouts: [called_out(200, 300), called_out(900, 1000)],
     ordered_in: [between(1200, 1300)],
   }
 

@@ -15,14 +15,16 @@ spec fn NurseOutcome.keeps_promises(self, agreement: Agreement, nurse: Nurse) ->
     and @takes_no_break_for_a_night(agreement, nurse)
 }
 
+spec fn time_called_out(nurse: Nurse) -> [Span] { nurse.callouts.map(callout => callout.span) }
+
 // All the work that breaks rest, apart from the shifts.
 spec fn work_of(agreement: Agreement, nurse: Nurse) -> [Span] {
-  in_person = nurse.callouts + nurse.ordered_in
+  in_person = time_called_out(nurse) + nurse.ordered_in
   if agreement.rest.phone_is_work { in_person + nurse.phone } else { in_person }
 }
 
 spec fn calls_of(nurse: Nurse) -> [Call] {
-  nurse.callouts.map(span => Call { kind: :callout, span })
+  time_called_out(nurse).map(span => Call { kind: :callout, span })
     + nurse.phone.map(span => Call { kind: :phone, span })
 }
 
@@ -60,7 +62,7 @@ spec fn NurseOutcome.earns(self, nurse: Nurse, kind: calls.Kind, minute: Int) ->
 
 spec fn is_worked(nurse: Nurse, kind: calls.Kind, minute: Int) -> Bool {
   if kind is :phone { return covers(nurse.phone, minute) }
-  covers(nurse.callouts, minute) or covers(nurse.ordered_in, minute)
+  covers(time_called_out(nurse), minute) or covers(nurse.ordered_in, minute)
 }
 
 // Rules 1 and 5, of the money. Each line of call pay is for just the minutes that earn its rate,
@@ -143,7 +145,7 @@ spec fn NurseOutcome.protects_rest(self, agreement: Agreement, nurse: Nurse) -> 
 spec fn NurseOutcome.is_in_clinic_when_working(self, nurse: Nurse) -> Bool {
   every minute: Minute {
     is_resting = @recovery.required.holds(minute) and not covers(nurse.ordered_in, minute)
-    if is_resting or covers(nurse.callouts, minute) {
+    if is_resting or covers(time_called_out(nurse), minute) {
       not @in_clinic.holds(minute)
     } else {
       @in_clinic.holds(minute) == @is_at_work(nurse, minute)

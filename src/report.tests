@@ -3,6 +3,7 @@
 import random
 import tzdata
 import ./roster { Agreement, CallTerms, Nurse, Roster }
+import ./samples { as_callouts }
 import ./timeline { Minute, Span }
 
 // Its clocks stay five hours behind UTC.
@@ -143,7 +144,7 @@ fn draw_roster(seed: u32) -> Roster {
     name: "Nurse {"é".repeat(rng.below(40))}{number}",
     hourly_wage: pay.FineMoney.units(draw_size(edit rng, 30)),
     shifts: draw_spans(edit rng, rng.below(30), scale),
-    callouts: draw_spans(edit rng, draw_size(edit rng, 6) - 1, scale / 2),
+    callouts: as_callouts(draw_spans(edit rng, draw_size(edit rng, 6) - 1, scale / 2)),
     phone: draw_spans(edit rng, draw_size(edit rng, 6) - 1, scale / 4),
     ordered_in: draw_spans(edit rng, draw_size(edit rng, 4) - 1, scale),
   })

@@ -15,18 +15,22 @@ pub data Agreement is Json {
   higher_rate: pay.Rate,
 }
 
+pub data Callout { span: Span }
+
 // The spans may overlap, and be in any order.
 pub data Nurse {
   name: Text,
   hourly_wage: pay.Wage,
   shifts: List<Span> = [],
-  callouts: List<Span> = [],
+  callouts: List<Callout> = [],
   phone: List<Span> = [],
   // Time in the clinic on instruction, rested or not. Each span ends at the nurse's release.
   ordered_in: List<Span> = [],
   // Time off shift in which a plan may order the nurse in. By itself it earns nothing.
   available: List<Span> = [],
 }
+
+pub fn Nurse.callout_spans(self) -> List<Span> { @callouts.map(callout => callout.span) }
 
 pub data Roster { agreement: Agreement, nurses: List<Nurse>, clinic: List<clinic.Session> = [] }
 
@@ -73,7 +77,11 @@ pub spec fn Agreement.has_no_rate_above_higher(self) -> Bool {
 
 // The nurse's times are far enough inside the calendar to leave room for any window or minimum.
 pub spec fn Agreement.has_room_for(self, nurse: Nurse) -> Bool {
-  every span in nurse.shifts + nurse.callouts + nurse.phone + nurse.ordered_in + nurse.available {
+  every span in nurse.shifts
+      + nurse.callout_spans()
+      + nurse.phone
+      + nurse.ordered_in
+      + nurse.available {
     room = min(span.from - calendar.from, calendar.to - span.to)
     @rest.window_minutes <= room
       and @callout.minimum_minutes <= room
@@ -119,7 +127,7 @@ pub fn Roster.check(self) {
     // A nurse who was listed twice would get two minimums, and count as two in the clinic.
     if not names.add(name_key(nurse.name)) { fail Problem.repeated_name(nurse.name) }
 
-    spans = nurse.shifts + nurse.callouts + nurse.phone + nurse.ordered_in + nurse.available
+    spans = nurse.shifts + nurse.callout_spans() + nurse.phone + nurse.ordered_in + nurse.available
     if not spans.all(span => @agreement.fits_calendar(span)) {
       fail Problem.outside_calendar(nurse.name)
     }

@@ -56,7 +56,8 @@ pub fn read(source: [u8]) -> Station {
       name: nurse.name,
       hourly_wage: nurse.hourly_wage,
       shifts: read_spans(station, "nurses[{index}].shifts", nurse.shifts),
-      callouts: read_spans(station, "nurses[{index}].callouts", nurse.callouts),
+      callouts: read_spans(station, "nurses[{index}].callouts", nurse.callouts)
+        .map(span => roster.Callout { span }),
       phone: read_spans(station, "nurses[{index}].phone", nurse.phone),
       ordered_in: read_spans(station, "nurses[{index}].ordered_in", nurse.ordered_in),
       available: read_spans(station, "nurses[{index}].available", nurse.available),

@@ -1,4 +1,4 @@
-import ./samples { Sketch, spans_of }
+import ./samples { Sketch, as_callouts, spans_of }
 
 const example: [u8] = embed "../examples/night.json"
 
@@ -95,7 +95,7 @@ test "every span reaches the library, in its own list and at its own time" (
       name: "Ann",
       hourly_wage,
       shifts: meant(shifts),
-      callouts: meant(callouts),
+      callouts: as_callouts(meant(callouts)),
       phone: meant(phone),
       ordered_in: meant(ordered_in),
     },

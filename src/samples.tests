@@ -1,6 +1,6 @@
 // Helpers that the tests share.
 import ./rest
-import ./roster { Agreement, CallTerms, Nurse }
+import ./roster { Agreement, CallTerms, Callout, Nurse }
 import ./timeline { Minute, Span }
 
 // A time on the 24-hour clock, so 130 is 01:30. Hours go on past 24, and -100 is 23:00 the day
@@ -8,6 +8,10 @@ import ./timeline { Minute, Span }
 pub fn at(clock: Int) -> Minute { clock / 100 * 60 + clock % 100 }
 
 pub fn between(from: Int, to: Int) -> Span { Span { from: at(from), to: at(to) } }
+
+pub fn called_out(from: Int, to: Int) -> Callout { Callout { span: between(from, to) } }
+
+pub fn as_callouts(spans: [Span]) -> List<Callout> { spans.map(span => Callout { span }) }
 
 pub type Start = Int where 0 <= it < 80
 pub type Length = Int where 1 <= it <= 12
@@ -32,7 +36,7 @@ pub const usual_agreement = Agreement {
 
 // On shift all day, and protected until 11:00.
 pub fn tired(name: Str) -> Nurse {
-  Nurse { name, hourly_wage: 60, shifts: [between(830, 1700)], callouts: [between(200, 300)] }
+  Nurse { name, hourly_wage: 60, shifts: [between(830, 1700)], callouts: [called_out(200, 300)] }
 }
 
 pub fn off_duty(name: Str) -> Nurse {
