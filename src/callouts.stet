@@ -112,9 +112,8 @@ fn assess_nurse(agreement: Agreement, nurse: Nurse) -> NurseOutcome {
     calendar.from <= span.from and span.to <= calendar.to
   }
 
-  prove every call in calls_of(nurse) {
-    calendar.from <= call.span.from
-      and call.span.from + terms_for(agreement, call.kind).minimum_minutes <= calendar.to
+  prove every call in calls_of(agreement, nurse) {
+    calendar.from <= call.span.from and call.span.from + call.minimum_minutes <= calendar.to
   }
 
   prove every group in groups {
@@ -156,26 +155,30 @@ fn assess_nurse(agreement: Agreement, nurse: Nurse) -> NurseOutcome {
 
 fn group_calls(agreement: Agreement, nurse: Nurse, at_work: Timeline) -> List<calls.Group> {
   claim calls.minimums_are_apart(result)
-  claim calls.open_when_due(result, calls_of(nurse))
-    and calls.list_each_once(result, calls_of(nurse))
+  claim calls.open_when_due(result, calls_of(agreement, nurse))
+    and calls.list_each_once(result, calls_of(agreement, nurse))
   claim every group in result {
     group.belongs_together()
-      and group.minimum_minutes
-        == if at_work.holds(group.start) {
-          0
-        } else {
-          terms_for(agreement, group.kind).minimum_minutes
-        }
+      and if at_work.holds(group.start) {
+        group.minimum_minutes == 0
+      } else {
+        group.has_whole_minimum(calls_of(agreement, nurse))
+      }
   }
 
-  minimums = calls.Minimums {
-    callout: agreement.callout.minimum_minutes,
-    phone: agreement.phone.minimum_minutes,
-  }
+  callouts = nurse.callouts.map(callout => Call {
+    kind: :callout,
+    span: callout.span,
+    minimum_minutes: callout.minimum_minutes else agreement.callout.minimum_minutes,
+  })
 
-  callouts = nurse.callout_spans().map(span => Call { kind: :callout, span })
-  phone = nurse.phone.map(span => Call { kind: :phone, span })
-  calls.group(minimums, callouts + phone, at_work)
+  phone = nurse.phone.map(span => Call {
+    kind: :phone,
+    span,
+    minimum_minutes: agreement.phone.minimum_minutes,
+  })
+
+  calls.group(callouts + phone, at_work)
 }
 
 fn minimums_of(groups: [calls.Group], kind: calls.Kind) -> Timeline {

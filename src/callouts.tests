@@ -70,6 +70,31 @@ test "phone advice in hours lost to rest is paid as worked, even past its minimu
   expect owed.lost_to_rest.amount == 150
 }
 
+test "a callout's own minimum takes the place of the agreement's, and the rest is paid as worked" {
+  (own, paid) = each((360, 360), (120, 120), (60, 90), (0, 90))
+  nurse = Nurse { ..ann(), callouts: [called_out(2000, 2130, own)] }
+  expect alone(nurse).nurses[0].pay.callout.minutes == paid
+}
+
+test "a callout that gives no minimum brings the agreement's to a tie" {
+  (own, paid) = each((360, 360), (60, 240))
+  nurse = Nurse { ..ann(), callouts: [called_out(2000, 2010, own), called_out(2000, 2020)] }
+  expect alone(nurse).nurses[0].pay.callout.minutes == paid
+}
+
+test "a callout's own minimum may run to the end of the calendar, and no further" {
+  longest = calendar.to - at(2000)
+  nurse = Nurse { ..ann(), callouts: [called_out(2000, 2100, longest)] }
+  expect alone(nurse).nurses[0].pay.callout.minutes == longest
+
+  too_long = Nurse {
+    ..ann(),
+    callouts: [called_out(2000, 2100, each(longest + 1, Int.max_value()))],
+  }
+
+  expect alone(too_long) fails Problem.outside_calendar("Ann")
+}
+
 test "a roster that can't be priced is refused" {
   expect alone(ann(), Agreement { ..usual, higher_rate: 1.49 }) fails Problem.higher_rate_is_lower
   expect assess(Roster { agreement: usual, nurses: [ann(), ann()] }) fails Problem.repeated_name(

@@ -6,22 +6,13 @@ pub table Kind | label: Str {
   phone        | "phone advice"
 }
 
-pub data Call { kind: Kind, span: Span }
-
-// The least that's paid for each kind of call.
-pub data Minimums { callout: Minutes, phone: Minutes }
-
-pub fn Minimums.of(self, kind: Kind) -> Minutes {
-  match kind {
-    :callout => @callout
-    :phone => @phone
-  }
-}
+// `minimum_minutes` is the length of the minimum that it would start by itself.
+pub data Call { kind: Kind, span: Span, minimum_minutes: Minutes }
 
 // Calls that share one minimum. The kind and the start are those of the call that opened it.
 pub data Group { kind: Kind, start: Minute, minimum_minutes: Minutes, calls: List<Call> }
 
-// This is none if the nurse was already at work, or if the agreement has no minimum for this kind.
+// This is none if the nurse was already at work, or if the first call's minimum is 0.
 pub fn Group.minimum(self) -> Span? {
   if @minimum_minutes == 0 { none } else { Span { from: @start, to: @start + @minimum_minutes } }
 }
@@ -133,9 +124,21 @@ pub spec fn Group.belongs_together(self) -> Bool {
     }
 }
 
+// The group's minimum is the longest among the calls of its kind that begin as it does.
+pub spec fn Group.has_whole_minimum(self, calls: [Call]) -> Bool {
+  (any call in calls {
+    call.kind == @kind and call.span.from == @start and call.minimum_minutes == @minimum_minutes
+  })
+    and every call in calls {
+      if call.kind == @kind and call.span.from == @start {
+        call.minimum_minutes <= @minimum_minutes
+      }
+    }
+}
+
 // The calls may overlap, and be in any order. One that begins while the nurse is `at_work` starts
 // no minimum.
-pub fn group(minimums: Minimums, calls: [Call], at_work: Timeline) -> List<Group> {
+pub fn group(calls: [Call], at_work: Timeline) -> List<Group> {
   claim minimums_are_apart(result)
   claim open_when_due(result, calls)
   claim list_each_once(result, calls)
@@ -146,13 +149,19 @@ pub fn group(minimums: Minimums, calls: [Call], at_work: Timeline) -> List<Group
     every earlier in 0..later { result[earlier].start <= result[later].start }
   }
 
-  // A group that began away from work has the agreement's whole minimum.
+  // A group that began away from work has its whole minimum.
   claim every each in result {
-    each.minimum_minutes == if at_work.holds(each.start) { 0 } else { minimums.of(each.kind) }
+    if at_work.holds(each.start) {
+      each.minimum_minutes == 0
+    } else {
+      each.has_whole_minimum(calls)
+    }
   }
 
   var groups = List<Group>(), reaches = Reaches {}
-  sorted = calls.sorted_by(each => (each.span.from, Int(each.kind)))
+
+  // Of calls that begin together, the longest minimum goes first, however they were listed.
+  sorted = calls.sorted_by(each => (each.span.from, Int(each.kind), -each.minimum_minutes))
   for at, call in sorted {
     invariant every each in groups {
       reaches.of(each.kind) is some(reach) and each.start + each.minimum_minutes <= reach.until
@@ -194,7 +203,7 @@ pub fn group(minimums: Minimums, calls: [Call], at_work: Timeline) -> List<Group
       reaches.extend(call.kind, index, just_after)
     } else {
       start = call.span.from
-      minimum_minutes = if at_work.has(start) { 0 } else { minimums.of(call.kind) }
+      minimum_minutes = if at_work.has(start) { 0 } else { call.minimum_minutes }
       reaches.extend(call.kind, groups.size, max(just_after, start + minimum_minutes))
       groups.push(Group { kind: call.kind, start, minimum_minutes, calls: [call] })
     }

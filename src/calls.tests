@@ -1,12 +1,16 @@
 import ./samples { between }
 
-fn callout(from: Int, to: Int) -> Call { Call { kind: :callout, span: between(from, to) } }
+fn callout(from: Int, to: Int, minimum_minutes: Minutes = 240) -> Call {
+  Call { kind: :callout, span: between(from, to), minimum_minutes }
+}
 
-fn phone(from: Int, to: Int) -> Call { Call { kind: :phone, span: between(from, to) } }
+fn phone(from: Int, to: Int) -> Call {
+  Call { kind: :phone, span: between(from, to), minimum_minutes: 30 }
+}
 
 // Each group's minimum and its number of calls, for a nurse who is at work from 08:30 to 17:00.
 fn grouped(calls: [Call]) -> List<(Span?, Int)> {
-  groups = group(Minimums { callout: 240, phone: 30 }, calls, Timeline.of([between(830, 1700)]))
+  groups = group(calls, Timeline.of([between(830, 1700)]))
   groups.map(each => (each.minimum(), each.calls.size))
 }
 
@@ -36,4 +40,25 @@ test "giving advice first doesn't cost a nurse the callout minimum" {
 test "a call that begins at work has no minimum, and doesn't use up the next one's" {
   expect grouped([callout(1630, 1730), callout(1800, 1830)])
     == [(none, 1), (between(1800, 2200), 1)]
+}
+
+test "a longer minimum of its own gives a second callout nothing, until the first one ends" {
+  expect grouped([callout(100, 110, 60), callout(159, 300, 360)]) == [(between(100, 200), 2)]
+  expect grouped([callout(100, 110, 60), callout(200, 300, 360)])
+    == [(between(100, 200), 1), (between(200, 800), 1)]
+}
+
+test "a minimum that was never started doesn't use up a later call's" {
+  expect grouped([callout(100, 110, 60), callout(130, 140, 360), callout(300, 310)])
+    == [(between(100, 200), 2), (between(300, 700), 1)]
+}
+
+test "a nurse who was never released starts no minimum, even after a callout that had none" {
+  expect grouped([callout(100, 130, 0), callout(each(101, 130), 200, 360)]) == [(none, 2)]
+}
+
+test "callouts that begin together share the longest minimum, in either order" {
+  short = callout(100, each(105, 130), each(0, 60, 240))
+  long = callout(100, 110, 360)
+  expect grouped(each([short, long], [long, short])) == [(between(100, 700), 2)]
 }

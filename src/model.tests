@@ -83,10 +83,19 @@ fn is_covered(minimums: [Span], calls: [Span], minute: Minute) -> Bool {
   is_in(minimums, minute) or is_in(calls, minute - 1)
 }
 
-fn start_minimum(edit started: List<Span>, terms: CallTerms, now: Minute) {
-  if terms.minimum_minutes > 0 {
-    started.push(Span { from: now, to: now + terms.minimum_minutes })
+fn start_minimum(edit started: List<Span>, minutes: Int, now: Minute) {
+  if minutes > 0 { started.push(Span { from: now, to: now + minutes }) }
+}
+
+// The best that any callout that begins now can offer.
+fn callout_minimum(agreement: Agreement, nurse: Nurse, now: Minute) -> Int {
+  var best = 0
+  for callout in nurse.callouts {
+    if callout.span.from != now { continue }
+    best = max(best, callout.minimum_minutes else agreement.callout.minimum_minutes)
   }
+
+  best
 }
 
 // The callout minimums, and the phone minimums.
@@ -95,9 +104,9 @@ fn minimums(agreement: Agreement, nurse: Nurse, states: [State]) -> (List<Span>,
   for now, state in states {
     if is_at_work(nurse, state, now) or is_covered(callout, nurse.callout_spans(), now) { continue }
     if is_in(nurse.callout_spans(), now) {
-      start_minimum(edit callout, agreement.callout, now)
+      start_minimum(edit callout, callout_minimum(agreement, nurse, now), now)
     } else if is_in(nurse.phone, now) and not is_covered(phone, nurse.phone, now) {
-      start_minimum(edit phone, agreement.phone, now)
+      start_minimum(edit phone, agreement.phone.minimum_minutes, now)
     }
   }
 
@@ -179,6 +188,18 @@ pub fn draw_spans(edit rng: random.Rng, most: Size, longest: Size) -> List<Span>
   }
 
   spans
+}
+
+// Gives about two callouts in three a minimum of their own.
+pub fn with_own_minimums(edit rng: random.Rng, roster: Roster) -> Roster {
+  var nurses = roster.nurses
+  for edit nurse in nurses {
+    for edit callout in nurse.callouts {
+      if rng.below(3) > 0 { callout.minimum_minutes = rng.below(16) }
+    }
+  }
+
+  Roster { ..roster, nurses }
 }
 
 fn hundredths(count: Int) -> pay.Rate { pay.Multiple.units(count) }
@@ -318,6 +339,8 @@ fn expect_agreement_on(seed: u32) {
   expect_agreement(Roster { ..roster, clinic: sessions })
   rules = rest.Rules { ..roster.agreement.rest, break_minutes: none }
   expect_agreement(Roster { ..roster, agreement: Agreement { ..roster.agreement, rest: rules } })
+
+  expect_agreement(with_own_minimums(edit rng, roster))
 }
 
 test "the library agrees with the model" {

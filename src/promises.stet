@@ -23,9 +23,21 @@ spec fn work_of(agreement: Agreement, nurse: Nurse) -> [Span] {
   if agreement.rest.phone_is_work { in_person + nurse.phone } else { in_person }
 }
 
-spec fn calls_of(nurse: Nurse) -> [Call] {
-  time_called_out(nurse).map(span => Call { kind: :callout, span })
-    + nurse.phone.map(span => Call { kind: :phone, span })
+// A call's minimum is the agreement's, unless it's a callout that gives its own.
+spec fn calls_of(agreement: Agreement, nurse: Nurse) -> [Call] {
+  callouts = nurse.callouts.map(callout => Call {
+    kind: :callout,
+    span: callout.span,
+    minimum_minutes: callout.minimum_minutes else agreement.callout.minimum_minutes,
+  })
+
+  phone = nurse.phone.map(span => Call {
+    kind: :phone,
+    span,
+    minimum_minutes: agreement.phone.minimum_minutes,
+  })
+
+  callouts + phone
 }
 
 spec fn terms_for(agreement: Agreement, kind: calls.Kind) -> CallTerms {
@@ -38,16 +50,19 @@ spec fn is_in_minimum(groups: [calls.Group], kind: calls.Kind, minute: Int) -> B
   }
 }
 
-// Rule 1. A call starts the agreement's whole minimum, unless it comes under an earlier call or
-// minimum, or begins while the nurse is at work.
+// Rule 1. A call starts its whole minimum, unless it comes under an earlier call or minimum, or
+// begins while the nurse is at work. Calls that begin together share the longest.
 spec fn NurseOutcome.groups_calls(self, agreement: Agreement, nurse: Nurse) -> Bool {
   calls.minimums_are_apart(@groups)
-    and calls.open_when_due(@groups, calls_of(nurse))
-    and calls.list_each_once(@groups, calls_of(nurse))
+    and calls.open_when_due(@groups, calls_of(agreement, nurse))
+    and calls.list_each_once(@groups, calls_of(agreement, nurse))
     and every group in @groups {
-      whole = terms_for(agreement, group.kind).minimum_minutes
       group.belongs_together()
-        and group.minimum_minutes == if @is_at_work(nurse, group.start) { 0 } else { whole }
+        and if @is_at_work(nurse, group.start) {
+          group.minimum_minutes == 0
+        } else {
+          group.has_whole_minimum(calls_of(agreement, nurse))
+        }
     }
 }
 

@@ -15,7 +15,8 @@ pub data Agreement is Json {
   higher_rate: pay.Rate,
 }
 
-pub data Callout { span: Span }
+// If it starts a minimum, that's `minimum_minutes` long, or the agreement's if it gives none.
+pub data Callout { span: Span, minimum_minutes: Minutes? = none }
 
 // The spans may overlap, and be in any order.
 pub data Nurse {
@@ -77,16 +78,16 @@ pub spec fn Agreement.has_no_rate_above_higher(self) -> Bool {
 
 // The nurse's times are far enough inside the calendar to leave room for any window or minimum.
 pub spec fn Agreement.has_room_for(self, nurse: Nurse) -> Bool {
-  every span in nurse.shifts
-      + nurse.callout_spans()
-      + nurse.phone
-      + nurse.ordered_in
-      + nurse.available {
+  called_out = nurse.callouts.map(callout => callout.span)
+  (every span in nurse.shifts + called_out + nurse.phone + nurse.ordered_in + nurse.available {
     room = min(span.from - calendar.from, calendar.to - span.to)
     @rest.window_minutes <= room
       and @callout.minimum_minutes <= room
       and @phone.minimum_minutes <= room
-  }
+  })
+    and every callout in nurse.callouts {
+      callout.span.from + (callout.minimum_minutes else 0) <= calendar.to
+    }
 }
 
 pub spec fn Roster.is_valid(self) -> Bool {
@@ -128,7 +129,8 @@ pub fn Roster.check(self) {
     if not names.add(name_key(nurse.name)) { fail Problem.repeated_name(nurse.name) }
 
     spans = nurse.shifts + nurse.callout_spans() + nurse.phone + nurse.ordered_in + nurse.available
-    if not spans.all(span => @agreement.fits_calendar(span)) {
+    if not spans.all(span => @agreement.fits_calendar(span))
+        or nurse.callouts.any(callout => callout.outlasts_calendar()) {
       fail Problem.outside_calendar(nurse.name)
     }
   }
@@ -154,4 +156,8 @@ fn Agreement.fits_calendar(self, span: Span) -> Bool {
   reach < calendar.minutes()
     and calendar.from + reach <= span.from
     and span.to <= calendar.to - reach
+}
+
+fn Callout.outlasts_calendar(self) -> Bool {
+  @minimum_minutes is some(minutes) and @span.from > calendar.to - minutes
 }

@@ -1,7 +1,7 @@
 // Helpers that the tests share.
 import ./rest
 import ./roster { Agreement, CallTerms, Callout, Nurse }
-import ./timeline { Minute, Span }
+import ./timeline { Minute, Minutes, Span }
 
 // A time on the 24-hour clock, so 130 is 01:30. Hours go on past 24, and -100 is 23:00 the day
 // before.
@@ -9,7 +9,9 @@ pub fn at(clock: Int) -> Minute { clock / 100 * 60 + clock % 100 }
 
 pub fn between(from: Int, to: Int) -> Span { Span { from: at(from), to: at(to) } }
 
-pub fn called_out(from: Int, to: Int) -> Callout { Callout { span: between(from, to) } }
+pub fn called_out(from: Int, to: Int, minimum_minutes: Minutes? = none) -> Callout {
+  Callout { span: between(from, to), minimum_minutes }
+}
 
 pub fn as_callouts(spans: [Span]) -> List<Callout> { spans.map(span => Callout { span }) }
 
