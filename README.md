@@ -40,6 +40,20 @@ they're released, and their rest then starts again. So for one who stays all day
 `available` is time off shift when they can be ordered in. By itself it earns nothing, and changes no
 report.
 
+**A callout can have its own minimum,** such as six hours for a medevac:
+
+```json
+{ "from": "2027-01-07 22:00", "to": "2027-01-08 00:30", "minimum_minutes": 360 }
+```
+
+That takes the place of the agreement's, and may be longer or shorter. It's a whole number, and with 0
+the report says `No minimum`. Left out or `null`, it's the agreement's. Only a callout can have one,
+and it never changes rest, staffing or whom a plan orders in.
+
+It only counts if the callout starts a minimum. One that begins at work, inside another callout's
+minimum, or during or straight after another callout still starts none, and lengthens none. Callouts
+that begin in the same minute share the longest of their minimums.
+
 **A short gap needs `break_minutes`.** A gap between a nurse's shifts that's shorter than
 `agreement.rest.minutes` could be lunch or a short night. So a roster that has one is refused, with or
 without calls, unless it gives `break_minutes`. Write 60 for an hour's lunch, or 0 if every gap is a

@@ -640,6 +640,182 @@ test "a small saving has a minus sign, and a name can't add a line to the plan" 
   })
 }
 
+// A callout with its own minimum, which is written as JSON.
+fn own(from: Str, to: Str, minimum: Str) -> Text {
+  span(from, to, ", \"minimum_minutes\": {minimum}")
+}
+
+fn on_days(name: Str, callouts: [Text], wage: Str = "60") -> Text {
+  nurse(name, [span("08 08:30", "08 17:00")], callouts: callouts)
+    .replace(`"hourly_wage": 60`, "\"hourly_wage\": {wage}")
+}
+
+test "a callout's own minimum may be longer than the agreement's" with scenarios {
+  siasi = on_days("Siasi", [own("07 22:00", "08 00:30", "360")])
+  marc = on_days("Marc", [span("07 22:00", "08 00:30")], wage: "55.5")
+  expect_report(roster_text([], [siasi, marc]), """
+    Siasi
+      Minimum for callout 2027-01-07 22:00 to 2027-01-08 04:00
+        callout 2027-01-07 22:00 to 2027-01-08 00:30
+      Shift 2027-01-08 08:30, longest rest 8h00: rested
+      Callout pay  6h00  x 1.50  540.00
+      Total                      540.00
+
+    Marc
+      Minimum for callout 2027-01-07 22:00 to 2027-01-08 02:00
+        callout 2027-01-07 22:00 to 2027-01-08 00:30
+      Shift 2027-01-08 08:30, longest rest 8h00: rested
+      Callout pay  4h00  x 1.50  333.00
+      Total                      333.00
+    """)
+}
+
+test "a shorter minimum leaves the nurse's rest as it was" with scenarios {
+  siasi = on_days("Siasi", [own("08 01:00", "08 01:10", "60")])
+  expect_report(roster_text([session("08 08:30", "08 17:00")], [siasi]), """
+    Clinic 2027-01-08 08:30 to 17:00: opens late, at 2027-01-08 09:10
+      closed 2027-01-08 08:30 to 09:10, with 0 of 1 nurse
+
+    Siasi
+      Minimum for callout 2027-01-08 01:00 to 02:00
+        callout 2027-01-08 01:00 to 01:10
+      Shift 2027-01-08 08:30, longest rest 7h20: protected until 2027-01-08 09:10
+      Lost to rest 2027-01-08 08:30 to 09:10
+      Callout pay  1h00  x 1.50   90.00
+      Rest pay     0h40  x 1.00   40.00
+      Total                      130.00
+    """)
+}
+
+test "calls after a shorter minimum start their own, and null is the agreement's" with scenarios {
+  siasi = nurse(
+    "Siasi",
+    [span("08 08:30", "08 17:00")],
+    phone: [span("07 20:15", "07 20:20")],
+    callouts: [own("07 19:00", "07 19:10", "60"), own("07 21:00", "07 21:45", "null")],
+  )
+
+  expect_report(roster_text([], [siasi]), """
+    Siasi
+      Minimum for callout 2027-01-07 19:00 to 20:00
+        callout 2027-01-07 19:00 to 19:10
+      Minimum for phone advice 2027-01-07 20:15 to 20:45
+        phone advice 2027-01-07 20:15 to 20:20
+      Minimum for callout 2027-01-07 21:00 to 2027-01-08 01:00
+        callout 2027-01-07 21:00 to 21:45
+      Shift 2027-01-08 08:30, longest rest 10h45: rested
+      Callout pay  5h00  x 1.50  450.00
+      Phone pay    0h30  x 1.00   30.00
+      Total                      480.00
+    """)
+}
+
+test "a callout is paid as worked with a minimum of 0, past its minimum, or from work"
+    with scenarios {
+  siasi = on_days("Siasi", [own("07 20:00", "07 20:20", "0")])
+  marc = on_days("Marc", [own("07 20:00", "07 21:30", "60")], wage: "55.5")
+  ann = on_days("Ann", [own("08 16:30", "08 18:00", "360")])
+  expect_report(roster_text([], [siasi, marc, ann]), """
+    Siasi
+      No minimum
+        callout 2027-01-07 20:00 to 20:20
+      Shift 2027-01-08 08:30, longest rest 11h00: rested
+      Callout pay  0h20  x 1.50  30.00
+      Total                      30.00
+
+    Marc
+      Minimum for callout 2027-01-07 20:00 to 21:00
+        callout 2027-01-07 20:00 to 21:30
+      Shift 2027-01-08 08:30, longest rest 11h00: rested
+      Callout pay  1h30  x 1.50  124.88
+      Total                      124.88
+
+    Ann
+      No minimum
+        callout 2027-01-08 16:30 to 18:00
+      Shift 2027-01-08 08:30, longest rest 11h00: rested
+      Callout pay  1h00  x 1.50  90.00
+      Total                      90.00
+    """)
+}
+
+test "a callout's own minimum is paid under a plan" with scenarios {
+  marc = on_days("Marc", [own("08 02:15", "08 04:00", "480")], wage: "55.5")
+  siasi = on_days("Siasi", [own("08 02:50", "08 03:00", "60")])
+  clinic = [session("08 08:30", "08 17:00", needs: 2)]
+  expect_plan(at_seven, roster_text(clinic, [marc, siasi]), """
+    Cover from 2027-01-08 07:00
+      order in Siasi 2027-01-08 08:30 to 12:00, longest rest 5h30
+      closed 2h30 before, 0h00 after
+      short 1h00 before, 8h30 after
+      extra cost 210.00
+
+    Clinic 2027-01-08 08:30 to 17:00: opens on time
+      short 2027-01-08 08:30 to 17:00, with 1 of 2 nurses
+
+    Marc
+      Minimum for callout 2027-01-08 02:15 to 10:15
+        callout 2027-01-08 02:15 to 04:00
+      Shift 2027-01-08 08:30, longest rest 4h45: protected until 2027-01-08 12:00
+      Lost to rest 2027-01-08 08:30 to 12:00
+      Callout pay  8h00  x 1.50  666.00
+      Rest pay     3h30  x 1.00  194.25
+      Total                      860.25
+
+    Siasi
+      Minimum for callout 2027-01-08 02:50 to 03:50
+        callout 2027-01-08 02:50 to 03:00
+      Shift 2027-01-08 08:30, longest rest 5h30: protected until 2027-01-08 20:00
+      Worked before rest was complete 2027-01-08 08:30 to 12:00
+      Lost to rest 2027-01-08 12:00 to 17:00
+      Callout pay  1h00  x 1.50   90.00
+      Higher rate  3h30  x 2.00  420.00
+      Rest pay     5h00  x 1.00  300.00
+      Total                      810.00
+    """)
+}
+
+fn with_own_minimum(minimum: Str) -> Text {
+  roster_text([], [on_days("Siasi", [own("08 01:00", "08 02:00", minimum)])])
+}
+
+test "a minimum that isn't a whole number of 0 or more is refused, with its place" with scenarios {
+  (minimum, reason) = each(
+    ("-30", "must be at least 0"),
+    ("1.5", "must be a whole number"),
+    (`"60"`, "must be a whole number"),
+    ("true", "must be a whole number"),
+  )
+
+  expect_refusal(with_own_minimum(minimum), "nurses[0].callouts[0].minimum_minutes: {reason}")
+}
+
+test "a minimum that runs past the year 9998 is refused" with scenarios {
+  expect_refusal(
+    with_own_minimum(each("4200000000", "9223372036854775807")),
+    "Siasi's times, with their rest and minimums, go outside the years 1 to 9998",
+  )
+}
+
+test "no other kind of span can have a minimum" with scenarios {
+  entry = own("08 01:00", "08 01:10", "60")
+  by_phone = roster_text([], [nurse("Siasi", [span("08 08:30", "08 17:00")], phone: [entry])])
+  (place, roster) = each(
+    ("nurses[0].phone", by_phone),
+    ("nurses[0].ordered_in", by_phone.replace(`"phone": [`, `"ordered_in": [`)),
+    ("nurses[0].available", by_phone.replace(`"phone": [`, `"available": [`)),
+    ("nurses[0].shifts", roster_text([], [nurse("Siasi", [entry])])),
+    ("clinic", roster_text([entry.replace("60", `60, "needs": 1, "opens_with": 1`)], [])),
+  )
+
+  with_tool(() => {
+    done = run_command("", input: roster)
+    expect done.exit_code == 1 and done.stdout == ""
+    expect done.stderr.starts_with("callouts: {place}[0].minimum_minutes: ")
+    expect done.stderr.ends_with(" isn't allowed here\n")
+  })
+}
+
 // Changes one byte of the example, or truncates it there.
 test "damaged input is reported on or refused, without a panic" (position: u16, new_byte: u8?) {
   var input = copy example

@@ -5,7 +5,7 @@ import zone { Zone }
 import ./clinic { Headcount }
 import ./pay
 import ./roster { Agreement, Roster }
-import ./timeline { Span }
+import ./timeline { Minutes, Span }
 import ./wall_clock
 
 data Document is Json {
@@ -17,6 +17,8 @@ data Document is Json {
 
 data Times is Json { from: Text, to: Text }
 
+data Callout is Json { from: Text, to: Text, minimum_minutes: Minutes? = none }
+
 data Session is Json { from: Text, to: Text, needs: Headcount, opens_with: Headcount }
   where opens_with <= needs, "opens_with can't be more than needs"
 
@@ -24,7 +26,7 @@ data Nurse is Json {
   name: Text,
   hourly_wage: pay.Wage,
   shifts: List<Times>,
-  callouts: List<Times> = [],
+  callouts: List<Callout> = [],
   phone: List<Times> = [],
   ordered_in: List<Times> = [],
   available: List<Times> = [],
@@ -56,8 +58,7 @@ pub fn read(source: [u8]) -> Station {
       name: nurse.name,
       hourly_wage: nurse.hourly_wage,
       shifts: read_spans(station, "nurses[{index}].shifts", nurse.shifts),
-      callouts: read_spans(station, "nurses[{index}].callouts", nurse.callouts)
-        .map(span => roster.Callout { span }),
+      callouts: read_callouts(station, "nurses[{index}].callouts", nurse.callouts),
       phone: read_spans(station, "nurses[{index}].phone", nurse.phone),
       ordered_in: read_spans(station, "nurses[{index}].ordered_in", nurse.ordered_in),
       available: read_spans(station, "nurses[{index}].available", nurse.available),
@@ -77,6 +78,16 @@ fn read_spans(station: Zone, place: Str, entries: [Times]) -> List<Span> {
   }
 
   spans
+}
+
+fn read_callouts(station: Zone, place: Str, entries: [Callout]) -> List<roster.Callout> {
+  var callouts = List<roster.Callout>()
+  for index, entry in entries {
+    span = read_span(station, "{place}[{index}]", entry.from, entry.to)
+    callouts.push(roster.Callout { span, minimum_minutes: entry.minimum_minutes })
+  }
+
+  callouts
 }
 
 fn read_span(station: Zone, place: Str, from_text: Str, to_text: Str) -> Span {

@@ -1,4 +1,4 @@
-import ./samples { Sketch, as_callouts, spans_of }
+import ./samples { Sketch, spans_of }
 
 const example: [u8] = embed "../examples/night.json"
 
@@ -72,11 +72,20 @@ fn meant(sketches: [Sketch]) -> List<Span> {
   spans_of(sketches).map(span => Span { from: midnight + span.from, to: midnight + span.to })
 }
 
+fn written_callout(sketch: Sketch, minimum_minutes: Minutes?) -> Callout {
+  times = written([sketch])[0]
+  Callout { from: times.from, to: times.to, minimum_minutes }
+}
+
+fn meant_callout(sketch: Sketch, minimum_minutes: Minutes?) -> roster.Callout {
+  roster.Callout { span: meant([sketch])[0], minimum_minutes }
+}
+
 // The proofs start from the Roster, so they wouldn't notice a call that was lost on the way to it.
 test "every span reaches the library, in its own list and at its own time" (
   hourly_wage: pay.Wage,
   shifts: List<Sketch>,
-  callouts: List<Sketch>,
+  callouts: List<(Sketch, Minutes?)>,
   phone: List<Sketch>,
   ordered_in: List<Sketch>,
 ) {
@@ -84,7 +93,7 @@ test "every span reaches the library, in its own list and at its own time" (
     name: "Ann",
     hourly_wage,
     shifts: written(shifts),
-    callouts: written(callouts),
+    callouts: callouts.map(((sketch, minimum)) => written_callout(sketch, minimum)),
     phone: written(phone),
     ordered_in: written(ordered_in),
   }
@@ -95,7 +104,7 @@ test "every span reaches the library, in its own list and at its own time" (
       name: "Ann",
       hourly_wage,
       shifts: meant(shifts),
-      callouts: as_callouts(meant(callouts)),
+      callouts: callouts.map(((sketch, minimum)) => meant_callout(sketch, minimum)),
       phone: meant(phone),
       ordered_in: meant(ordered_in),
     },
