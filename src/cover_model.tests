@@ -182,3 +182,28 @@ test "the plan agrees with the model" {
 
 // This one gives `stet test --for` new rosters to try.
 test "the plan agrees with the model on any seed" (seed: u32) { expect_agreement_on(seed) }
+
+fn expect_same_rest_and_staffing(found: Outcome, usual: Outcome) {
+  expect found.clinic == usual.clinic
+  for place, nurse in found.nurses {
+    expect nurse == NurseOutcome { ..usual.nurses[place], groups: nurse.groups, pay: nurse.pay }
+  }
+}
+
+// Rule 12.
+test "callouts' own minimums are priced in a plan, and change no rest, staffing or order" {
+  set_time_limit(120s)
+  var rng = random.new(1)
+  for seed in 0..1000 {
+    (usual, request) = draw_case(u32(seed))
+    roster = model.with_own_minimums(edit rng, usual)
+    expect_same_rest_and_staffing(callouts.assess(roster), callouts.assess(usual))
+
+    found = cover.plan(roster, request)
+    expect found == expected_plan(roster, request)
+
+    usual_plan = cover.plan(usual, request)
+    expect found.orders == usual_plan.orders
+    expect_same_rest_and_staffing(found.outcome, usual_plan.outcome)
+  }
+}

@@ -350,3 +350,21 @@ test "the library agrees with the model" {
 
 // This one gives `stet test --for` new rosters to try.
 test "the library agrees with the model on any seed" (seed: u32) { expect_agreement_on(seed) }
+
+// Rule 13. Each callout gets a twin that begins with it, since a tie is where order could matter.
+test "the order in which callouts are listed changes nobody's pay" {
+  for seed in 0..1000 {
+    var rng = random.new(u32(seed))
+    var twinned = draw_roster(edit rng)
+    for edit nurse in twinned.nurses {
+      twins = nurse.callout_spans().map(span => Span { ..span, to: span.from + 1 + rng.below(5) })
+      nurse.callouts += as_callouts(twins)
+    }
+
+    roster = with_own_minimums(edit rng, twinned)
+    var shuffled = copy roster
+    for edit nurse in shuffled.nurses { rng.shuffle(edit nurse.callouts) }
+    expect callouts.assess(shuffled).nurses.map(nurse => nurse.pay)
+      == callouts.assess(roster).nurses.map(nurse => nurse.pay)
+  }
+}

@@ -106,6 +106,39 @@ expect_report(
     ],
 )
 
+# The same minimum is the first callout's own, and is listed last among many that begin with it.
+tied = [
+    {"from": start, "to": f"{days[0]} 02:00", "minimum_minutes": minutes}
+    for minutes in range(0, NIGHTS * 24 * 60 + 1, 60)
+]
+expect_report(
+    run(clinic=[], nurses=[dict(ann, ordered_in=[], callouts=ann["callouts"] + tied)]),
+    [
+        [
+            "Ann",
+            f"  Minimum for callout {start} to {end}",
+            *[f"    callout {start} to 02:00"] * len(tied),
+            *each_day("    callout {} 01:00 to 02:00"),
+            "  Callout pay  87600h00  x 1.50  7884000.00",
+            "  Total                          7884000.00",
+        ]
+    ],
+)
+
+# Each night's first callout has six hours of its own. The second's twelve count for nothing.
+medevacs = [dict(span, minimum_minutes=720) for span in daily("02:30", "03:00")]
+medevacs += [dict(span, minimum_minutes=360) for span in daily("01:00", "02:00")]
+longer_nights = [
+    line.replace("01:00 to 05:00", "01:00 to 07:00")
+    .replace("12775h00  x 1.50  1149750.00", "20075h00  x 1.50  1806750.00")
+    .replace("2025750.00", "2682750.00")
+    for line in nights
+]
+expect_report(
+    run(nurses=[dict(each, callouts=medevacs) for each in roster["nurses"]]),
+    mornings + [[f"Nurse {n}", *longer_nights] for n in range(NURSES)],
+)
+
 # A mistake on the last day is still found.
 late = {"from": f"{days[-1]} 11:59", "to": f"{days[-1]} 13:00", "needs": 1, "opens_with": 1}
 expect_refusal(run(clinic=roster["clinic"] + [late]), f"clinic[0] and clinic[{NIGHTS}] overlap")
