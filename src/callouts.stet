@@ -112,14 +112,7 @@ fn assess_nurse(agreement: Agreement, nurse: Nurse) -> NurseOutcome {
     calendar.from <= span.from and span.to <= calendar.to
   }
 
-  prove every call in calls_of(agreement, nurse) {
-    calendar.from <= call.span.from and call.span.from + call.minimum_minutes <= calendar.to
-  }
-
-  prove every group in groups {
-    calendar.from <= group.start and group.start + group.minimum_minutes <= calendar.to
-  }
-
+  proof minimums_fit_calendar(agreement, nurse, groups)
   prove every minute: Minute {
     if facts.in_person.holds(minute) or facts.callout_minimums.holds(minute) {
       calendar.has(minute)
@@ -179,6 +172,25 @@ fn group_calls(agreement: Agreement, nurse: Nurse, at_work: Timeline) -> List<ca
   })
 
   calls.group(callouts + phone, at_work)
+}
+
+proof fn minimums_fit_calendar(agreement: Agreement, nurse: Nurse, groups: [calls.Group]) {
+  require agreement.has_room_for(nurse), calls.open_when_due(groups, calls_of(agreement, nurse))
+  require every group in groups {
+    group.minimum_minutes == 0 or group.has_whole_minimum(calls_of(agreement, nurse))
+  }
+
+  claim every group in groups {
+    calendar.from <= group.start and group.start + group.minimum_minutes <= calendar.to
+  }
+
+  prove every span in time_called_out(nurse) {
+    calendar.from <= span.from and span.to + agreement.callout.minimum_minutes <= calendar.to
+  }
+
+  prove every call in calls_of(agreement, nurse) {
+    calendar.from <= call.span.from and call.span.from + call.minimum_minutes <= calendar.to
+  }
 }
 
 fn minimums_of(groups: [calls.Group], kind: calls.Kind) -> Timeline {
