@@ -1,5 +1,5 @@
 // The library's entry point. `assess` applies every rule to a roster, and uses no ports.
-part promises
+part promises, comparisons
 
 import ./calls { Call }
 import ./clinic
