@@ -1,5 +1,5 @@
 // The library's entry point. `assess` applies every rule to a roster, and uses no ports.
-part promises, comparisons
+part promises, comparisons, proofs/comparisons
 
 import ./calls { Call }
 import ./clinic

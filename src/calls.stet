@@ -213,7 +213,7 @@ pub fn group(calls: [Call], at_work: Timeline) -> List<Group> {
   groups
 }
 
-proof fn order_is_ignored(groups: [Group], sorted: [Call], calls: [Call]) {
+pub proof fn order_is_ignored(groups: [Group], sorted: [Call], calls: [Call]) {
   require every call in calls { sorted.has(call) }, every call in sorted { calls.has(call) }
   require open_when_due(groups, sorted)
   claim open_when_due(groups, calls)
@@ -224,4 +224,31 @@ proof fn order_is_ignored(groups: [Group], sorted: [Call], calls: [Call]) {
       is_covered(call.kind, call.span.from, groups, calls)
     }
   }
+}
+
+// Each group in `one` that starts by `time` has its kind, start and minimum in `other` too.
+pub spec fn are_matched(one: [Group], other: [Group], time: Int) -> Bool {
+  every each in one {
+    each.start > time or any twin in other {
+      twin.kind == each.kind
+        and twin.start == each.start
+        and twin.minimum_minutes == each.minimum_minutes
+    }
+  }
+}
+
+// Whether a call opens a group depends only on what came before it, so two groupings of the same
+// calls can't begin to differ.
+pub proof fn open_alike(one: [Group], other: [Group], calls: [Call], time: Int) {
+  require open_when_due(one, calls), open_when_due(other, calls)
+  require every a in one {
+    every b in other {
+      if a.kind == b.kind and a.start == b.start { a.minimum_minutes == b.minimum_minutes }
+    }
+  }
+
+  claim are_matched(one, other, time) and are_matched(other, one, time)
+  decreases time - Int.min_value() + 1
+
+  if time >= Int.min_value() { open_alike(one, other, calls, time - 1) }
 }

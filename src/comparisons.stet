@@ -12,6 +12,23 @@ pub proof fn minimums_change_no_rest(agreement: Agreement, one: Nurse, other: Nu
   }
 }
 
+// Rule 13. The same callouts in any order give the same pay, line by line.
+pub proof fn order_changes_no_pay(agreement: Agreement, one: Nurse, other: Nurse) {
+  require can_assess(agreement, one), can_assess(agreement, other)
+  require other == Nurse { ..one, callouts: other.callouts }
+  require is_permutation(other.callouts, one.callouts)
+  claim if assess_nurse(agreement, one) returns a and assess_nurse(agreement, other) returns b {
+    a.pay == b.pay
+  }
+
+  same_calls(agreement, one, other)
+  same_recovery(agreement, one, other)
+  if assess_nurse(agreement, one) returns a and assess_nurse(agreement, other) returns b {
+    same_minimums(agreement, one, other, a, b)
+    same_pay(agreement, one, other, a, b)
+  }
+}
+
 // What `Roster.check` makes sure of.
 spec fn can_assess(agreement: Agreement, nurse: Nurse) -> Bool {
   agreement.has_no_rate_above_higher()

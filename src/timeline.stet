@@ -210,3 +210,24 @@ pub proof fn fits_in(set: Timeline, window: Span) {
 
   is_no_longer_than(set.spans, window.from, window.to)
 }
+
+// A set of minutes can only be written one way.
+pub proof fn are_equal(one: Timeline, other: Timeline) {
+  require every minute: Minute { one.holds(minute) == other.holds(minute) }
+  claim one == other
+
+  prove every run in one.spans { other.spans.has(run) } by { shares_run(one, other, run) }
+  prove every run in other.spans { one.spans.has(run) } by { shares_run(other, one, run) }
+
+  same_members_sorted(one.spans, other.spans, (a, b) => a.from < b.from)
+}
+
+proof fn shares_run(one: Timeline, other: Timeline, run: Span) {
+  require every minute: Minute { one.holds(minute) == other.holds(minute) }
+  require one.spans.has(run)
+  claim other.spans.has(run)
+
+  prove not one.holds(run.from - 1) and not one.holds(run.to)
+
+  is_in_one_run(other, run.from, run.to)
+}
