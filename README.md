@@ -134,6 +134,9 @@ pub fn print_pay(json: [u8]) {
 }
 ```
 
+A nurse's `callouts` are `roster.Callout { span }`, or `roster.Callout { span, minimum_minutes: 360 }`
+for one with its own minimum. The other lists hold plain spans.
+
 `cover.plan(roster, orders.Request { from, aim: :full, spared: ["Marc"] })` returns the orders, the
 closed and short minutes, the extra cost and the outcome with the orders added. It fails as `assess`
 does, or with an `orders.UnknownNurse`.
@@ -144,8 +147,9 @@ These are proved of every answer from `callouts.assess`, in terms of the roster 
 exact statements start at `assess` and in [src/promises.stet](src/promises.stet).
 
 - **Minimums.** No callout starts a minimum inside another callout's, and no phone call starts one
-  inside any. A call starts the agreement's whole minimum unless it begins at work, or comes under
-  an earlier call or minimum as NOTES.md says. No call is dropped or listed twice.
+  inside any. A call starts a whole minimum, its own or else the agreement's, unless it begins at
+  work, or comes under an earlier call or minimum as NOTES.md says. Callouts that begin together
+  share the longest. No call is dropped or listed twice.
 - **Call pay.** Every minute of a minimum, and of a call outside a shift or in required rest, is paid
   at the agreement's rate for that kind of call or a better one. So is time ordered in at those
   times. No other minute gets call pay, and none gets both the callout rate and the phone rate.
@@ -171,6 +175,11 @@ exact statements start at `assess` and in [src/promises.stet](src/promises.stet)
   with room for rest and minimums, go outside the years 1 to 9998. No other roster is refused, as
   long as wages are at most 1,000,000 an hour and rates at most 100.
 
+Two more rules compare a nurse's answers, and are proved in [src/comparisons.stet](src/comparisons.stet):
+
+- Callouts' own minimums don't change the nurse's rest, return times or minutes in the clinic.
+- The same callouts in any order give the same pay, on every line.
+
 For `cover.plan`:
 
 - **Checked on every call.** A plan closes no minute that would have been open. In each minute of an
@@ -188,6 +197,7 @@ gives. These are only tested:
 
 - That a plan has all the orders that it should, and none for a nurse who is spared or neither
   scheduled nor available. So are its hours, its extra cost and its text.
+- That callouts' own minimums don't change whom a plan orders in.
 - Reading the JSON, times on the station's clock, the report's text, the reason given for a refusal,
   and the exit codes. [A second example](examples/two-days.json) crosses a clock change.
 - That `assess` doesn't crash. Arithmetic and indexes that aren't proved safe are checked at run time,
