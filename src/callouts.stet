@@ -183,14 +183,6 @@ proof fn minimums_fit_calendar(agreement: Agreement, nurse: Nurse, groups: [call
   claim every group in groups {
     calendar.from <= group.start and group.start + group.minimum_minutes <= calendar.to
   }
-
-  prove every span in time_called_out(nurse) {
-    calendar.from <= span.from and span.to + agreement.callout.minimum_minutes <= calendar.to
-  }
-
-  prove every call in calls_of(agreement, nurse) {
-    calendar.from <= call.span.from and call.span.from + call.minimum_minutes <= calendar.to
-  }
 }
 
 fn minimums_of(groups: [calls.Group], kind: calls.Kind) -> Timeline {

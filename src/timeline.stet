@@ -218,8 +218,6 @@ pub proof fn are_equal(one: Timeline, other: Timeline) {
 
   prove every run in one.spans { other.spans.has(run) } by { shares_run(one, other, run) }
   prove every run in other.spans { one.spans.has(run) } by { shares_run(other, one, run) }
-
-  same_members_sorted(one.spans, other.spans, (a, b) => a.from < b.from)
 }
 
 proof fn shares_run(one: Timeline, other: Timeline, run: Span) {

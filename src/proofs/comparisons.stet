@@ -25,9 +25,6 @@ proof fn same_calls(agreement: Agreement, one: Nurse, other: Nurse) {
   require is_permutation(other.callouts, one.callouts)
   claim work_alike(one, other)
   claim have_same_calls(calls_of(agreement, one), calls_of(agreement, other))
-
-  prove every callout in one.callouts { other.callouts.has(callout) }
-  prove every callout in other.callouts { one.callouts.has(callout) }
 }
 
 proof fn same_recovery(agreement: Agreement, one: Nurse, other: Nurse) {
