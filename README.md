@@ -150,20 +150,25 @@ exact statements start at `assess` and in [src/promises.stet](src/promises.stet)
   inside any. A call starts a whole minimum, its own or else the agreement's, unless it begins at
   work, or comes under an earlier call or minimum as NOTES.md says. Callouts that begin together
   share the longest. No call is dropped or listed twice.
+- **A call that begins at work starts no minimum.** This is proved only if its first minute is
+  ordered in, or on shift and not protected. A callout just as an order ends can still start one,
+  though the nurse never left. Plans can overpay that way, as [REVIEWS.md](REVIEWS.md) shows.
 - **Call pay.** Every minute of a minimum, and of a call outside a shift or in required rest, is paid
-  at the agreement's rate for that kind of call or a better one. So is time ordered in at those
-  times. No other minute gets call pay, and none gets both the callout rate and the phone rate.
-- **Rest.** A whole rest is required after work that comes too late to make up a short night, or that
-  interrupts required rest, and at no other time. After a night with calls, nobody is expected on
-  shift before they've had enough unbroken rest. They can still be ordered in.
+  at the agreement's rate for that kind of call or a better one. Time ordered in is paid like a
+  callout with no minimum. No other minute gets call pay, and none gets both the callout rate and
+  the phone rate.
+- **Rest.** A whole rest is required when a nurse who hasn't had one is released too late to have it
+  before the working day. It starts again after any work that interrupts it, and is required at no
+  other time. After a night with calls, nobody is expected on shift before they've had enough
+  unbroken rest. They can still be ordered in.
 - **Return times.** Each working day is listed with the longest rest in its window, since the last
   scheduled shift. A return time is the first minute that isn't protected, and comes straight after
   a whole unbroken rest. If `break_minutes` is left out, a day only begins after enough time off shift
   for a whole rest, so lunch is never taken for a night.
 - **Rest pay.** Every scheduled minute in required rest is paid, at the whole wage or else at the
   higher rate. No other minute gets rest pay.
-- **The higher rate** starts when work meets required rest, or runs on into a shift after too short
-  a night, and lasts until the nurse is released. No other minute gets it.
+- **The higher rate** starts when a nurse works during required rest, or works on into a shift after
+  too short a night. It lasts until they're released. No other minute gets it.
 - **Amounts.** Each line of pay is its minutes at the nurse's wage and that line's rate, to the
   nearest cent, and the total is their sum.
 - **The clinic.** Its head count is the nurses who are ordered in, or on shift and not protected,
@@ -172,8 +177,17 @@ exact statements start at `assess` and in [src/promises.stet](src/promises.stet)
   No minute is in two spans, so no nurse is counted in two at once.
 - **Refusals.** A roster is refused if its higher rate is too low, a name is repeated, clinic spans
   overlap, a gap between shifts is shorter than a rest and `break_minutes` is left out, or its times,
-  with room for rest and minimums, go outside the years 1 to 9998. No other roster is refused, as
-  long as wages are at most 1,000,000 an hour and rates at most 100.
+  with room for rest and minimums, go outside the years 1 to 9998. `assess` refuses no other roster,
+  as long as wages are at most 1,000,000 an hour and rates at most 100. The command also refuses
+  mistakes in the file, such as a bad time or an unknown field.
+
+In the rules on rest and the higher rate:
+
+- Calls and work mean callouts, time ordered in and, unless `phone_is_work` is false, phone advice.
+- A night is only judged if a shift in the roster follows it. So a nurse who is ordered in on a day
+  off can have had no sleep, and still get no required rest or higher rate.
+- Time that the roster leaves empty counts as rest. So include the shift before each night too, or a
+  tired nurse may be shown as rested.
 
 Two more rules compare a nurse's answers, and are proved in [src/comparisons.stet](src/comparisons.stet):
 
@@ -182,15 +196,16 @@ Two more rules compare a nurse's answers, and are proved in [src/comparisons.ste
 
 For `cover.plan`:
 
-- **Checked on every call.** A plan closes no minute that would have been open. In each minute of an
-  order, the nurse is counted in a clinic that's open, and would miss its aim with one nurse fewer.
+- **Checked on every call.** A plan never closes the clinic in a minute when it would have been open.
+  It orders nobody in for a minute when the clinic stays closed, or would meet its aim without them.
   It's proved that no plan is returned unless it meets both. One that didn't would stop the program,
   and it's only tested that this doesn't happen.
 - **Proved.** The outcome under a plan is what `assess` gives for the roster with those orders added to
   `ordered_in`, and nothing else changed.
-- **Proved.** Given a minute's candidates and how many are missing, the right number are taken, in
-  order of preference. Finding the candidates, their rest and last order, and how many are missing is
-  only tested, as is how long a choice stands.
+- **Partly proved.** A plan takes as many nurses as are missing, in order of preference. It's proved
+  that when it picks from a list of nurses, it passes nobody over for one who is less preferred.
+  That it takes enough different nurses is only tested. So is making that list, with each nurse's
+  rest and last order, and deciding when to pick again.
 
 The proofs stop at `assess` and `cover.plan`, and they take the reading of the spec that NOTES.md
 gives. These are only tested:
@@ -200,8 +215,8 @@ gives. These are only tested:
 - That callouts' own minimums don't change whom a plan orders in.
 - Reading the JSON, times on the station's clock, the report's text, the reason given for a refusal,
   and the exit codes. [A second example](examples/two-days.json) crosses a clock change.
-- That `assess` doesn't crash. Arithmetic and indexes that aren't proved safe are checked at run time,
-  so a slip there would stop the program, and not give a wrong amount.
+- That `assess` and `cover.plan` don't crash. Arithmetic and indexes that aren't proved safe are
+  checked at run time, so a slip there would stop the program, and not give a wrong amount.
 - That the calendar's limits, which the proofs take from the code, are the years 1 and 9998.
 - Which spellings count as the same name. The proofs take that from `unicode.name_key`.
 - That a shortage is listed as one stretch when one nurse takes over from another.
