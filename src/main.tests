@@ -816,6 +816,129 @@ test "no other kind of span can have a minimum" with scenarios {
   })
 }
 
+// Adds a list of spans to a nurse, such as `ordered_in`.
+fn with_spans(entry: Str, field: Str, spans: [Text]) -> Text {
+  entry.replace(`"shifts"`, "\"{field}\": [{spans.join(", ")}], \"shifts\"")
+}
+
+fn all_day() -> Text { span("08 08:30", "08 17:00") }
+
+test "a plan pays no minimum for a callout from the clinic" with scenarios {
+  ann = on_days("Ann", [span("08 02:00", "08 03:00"), span("08 13:00", "08 13:30")])
+  expect_plan(at_seven, roster_text([session("08 08:30", "08 17:00")], [ann]), """
+    Cover from 2027-01-08 07:00
+      order in Ann 2027-01-08 08:30 to 13:00, longest rest 5h30
+      order in Ann 2027-01-08 13:30 to 17:00, longest rest 5h30
+      closed 3h00 before, 0h30 after
+      short 0h00 before, 0h00 after
+      extra cost 510.00
+
+    Clinic 2027-01-08 08:30 to 17:00: opens on time
+      closed 2027-01-08 13:00 to 13:30, with 0 of 1 nurse
+
+    Ann
+      Minimum for callout 2027-01-08 02:00 to 06:00
+        callout 2027-01-08 02:00 to 03:00
+      No minimum
+        callout 2027-01-08 13:00 to 13:30
+      Shift 2027-01-08 08:30, longest rest 5h30: protected until 2027-01-09 01:00
+      Worked before rest was complete 2027-01-08 08:30 to 17:00
+      Callout pay  4h00  x 1.50   360.00
+      Higher rate  8h30  x 2.00  1020.00
+      Total                      1380.00
+    """)
+}
+
+test "a callout from the clinic has no minimum on a day off either" with scenarios {
+  ann = with_spans(off_shift("Ann", 60, all_day()), "callouts", [span("08 16:00", "08 16:30")])
+  expect_plan(at_seven, roster_text([session("08 08:30", "08 17:00")], [ann]), """
+    Cover from 2027-01-08 07:00
+      order in Ann 2027-01-08 08:30 to 16:00, longest rest 11h00
+      order in Ann 2027-01-08 16:30 to 17:00, longest rest 3h00
+      closed 8h30 before, 0h30 after
+      short 0h00 before, 0h00 after
+      extra cost 405.00
+
+    Clinic 2027-01-08 08:30 to 17:00: opens on time
+      closed 2027-01-08 16:00 to 16:30, with 0 of 1 nurse
+
+    Ann
+      No minimum
+        callout 2027-01-08 16:00 to 16:30
+      Callout pay  8h30  x 1.50  765.00
+      Total                      765.00
+    """)
+}
+
+// A nurse on days who had a broken night, and is ordered in from the start of the shift.
+fn ordered_until(name: Str, release: Str, callouts: [Text], phone: [Text] = []) -> Text {
+  entry = nurse(name, [all_day()], phone, [span("08 02:00", "08 03:00")] + callouts)
+  with_spans(entry, "ordered_in", [span("08 08:30", release)])
+}
+
+test "a call as an order ends has no minimum, unless the shift ends too" with scenarios {
+  nurses = [
+    ordered_until("Ann", "08 16:30", [own("08 16:30", "08 17:30", "360")]),
+    ordered_until("Bea", "08 17:00", [span("08 17:00", "08 18:00")]),
+    ordered_until("Cora", "08 12:00", [], phone: [span("08 12:00", "08 12:10")]),
+    ordered_until("Dina", "08 08:55", [span("08 09:00", "08 10:00")], phone: [
+      span("08 08:50", "08 09:05"),
+    ]),
+  ]
+
+  expect_report(roster_text([], nurses), """
+    Ann
+      Minimum for callout 2027-01-08 02:00 to 06:00
+        callout 2027-01-08 02:00 to 03:00
+      No minimum
+        callout 2027-01-08 16:30 to 17:30
+      Shift 2027-01-08 08:30, longest rest 5h30: protected until 2027-01-09 01:30
+      Worked before rest was complete 2027-01-08 08:30 to 17:30
+      Callout pay  4h00  x 1.50   360.00
+      Higher rate  9h00  x 2.00  1080.00
+      Total                      1440.00
+
+    Bea
+      Minimum for callout 2027-01-08 02:00 to 06:00
+        callout 2027-01-08 02:00 to 03:00
+      Minimum for callout 2027-01-08 17:00 to 21:00
+        callout 2027-01-08 17:00 to 18:00
+      Shift 2027-01-08 08:30, longest rest 5h30: protected until 2027-01-09 02:00
+      Worked before rest was complete 2027-01-08 08:30 to 18:00
+      Callout pay  7h00  x 1.50   630.00
+      Higher rate  9h30  x 2.00  1140.00
+      Total                      1770.00
+
+    Cora
+      Minimum for callout 2027-01-08 02:00 to 06:00
+        callout 2027-01-08 02:00 to 03:00
+      No minimum
+        phone advice 2027-01-08 12:00 to 12:10
+      Shift 2027-01-08 08:30, longest rest 5h30: protected until 2027-01-08 20:10
+      Worked before rest was complete 2027-01-08 08:30 to 12:10
+      Lost to rest 2027-01-08 12:10 to 17:00
+      Callout pay  4h00  x 1.50   360.00
+      Higher rate  3h40  x 2.00   440.00
+      Rest pay     4h50  x 1.00   290.00
+      Total                      1090.00
+
+    Dina
+      Minimum for callout 2027-01-08 02:00 to 06:00
+        callout 2027-01-08 02:00 to 03:00
+      No minimum
+        phone advice 2027-01-08 08:50 to 09:05
+      Minimum for callout 2027-01-08 09:00 to 13:00
+        callout 2027-01-08 09:00 to 10:00
+      Shift 2027-01-08 08:30, longest rest 5h30: protected until 2027-01-08 18:00
+      Worked before rest was complete 2027-01-08 08:30 to 10:00
+      Lost to rest 2027-01-08 10:00 to 17:00
+      Callout pay  8h00  x 1.50   720.00
+      Higher rate  1h30  x 2.00   180.00
+      Rest pay     7h00  x 1.00   420.00
+      Total                      1320.00
+    """)
+}
+
 // Changes one byte of the example, or truncates it there.
 test "damaged input is reported on or refused, without a panic" (position: u16, new_byte: u8?) {
   var input = copy example
