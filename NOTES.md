@@ -28,6 +28,8 @@
 12. A callout's own minimum changes nobody's rest or return time, nor the clinic's staffing, nor whom
     a plan orders in.
 13. The order in which callouts are listed changes nobody's pay.
+14. A nurse who is called away from ordered work gets no minimum for it, unless their shift ends
+    just as the order does.
 
 ## Other rules
 

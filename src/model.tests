@@ -78,6 +78,10 @@ fn is_at_work(nurse: Nurse, state: State, minute: Minute) -> Bool {
     or (is_in(nurse.shifts, minute) and not state.is_resting and not state.is_unrested)
 }
 
+fn ends_at(spans: [Span], minute: Minute) -> Bool {
+  is_in(spans, minute - 1) and not is_in(spans, minute)
+}
+
 // Whether a call that begins now is already paid for, by a minimum or as part of a longer call.
 fn is_covered(minimums: [Span], calls: [Span], minute: Minute) -> Bool {
   is_in(minimums, minute) or is_in(calls, minute - 1)
@@ -103,6 +107,7 @@ fn minimums(agreement: Agreement, nurse: Nurse, states: [State]) -> (List<Span>,
   var callout = List<Span>(), phone = List<Span>()
   for now, state in states {
     if is_at_work(nurse, state, now) or is_covered(callout, nurse.callout_spans(), now) { continue }
+    if ends_at(nurse.ordered_in, now) and not ends_at(nurse.shifts, now) { continue }
     if is_in(nurse.callout_spans(), now) {
       start_minimum(edit callout, callout_minimum(agreement, nurse, now), now)
     } else if is_in(nurse.phone, now) and not is_covered(phone, nurse.phone, now) {
@@ -366,5 +371,24 @@ test "the order in which callouts are listed changes nobody's pay" {
     for edit nurse in shuffled.nurses { rng.shuffle(edit nurse.callouts) }
     expect callouts.assess(shuffled).nurses.map(nurse => nurse.pay)
       == callouts.assess(roster).nurses.map(nurse => nurse.pay)
+  }
+}
+
+// Rule 14. The same work can be written either way, and a plan always writes it the first.
+test "an order that stops for a callout gives the same minimums as one that runs through it" {
+  for seed in 0..1000 {
+    var rng = random.new(u32(seed))
+    var stopping = draw_roster(edit rng)
+    var running_on = copy stopping
+    for place, edit nurse in stopping.nurses {
+      away = nurse.ordered_in
+        .filter(order => not ends_at(nurse.shifts, order.to))
+        .map(order => Span { from: order.to, to: order.to + 1 + rng.below(5) })
+      nurse.callouts += as_callouts(away)
+      running_on.nurses[place] = Nurse { ..nurse, ordered_in: nurse.ordered_in + away }
+    }
+
+    expect callouts.assess(stopping).nurses.map(nurse => nurse.groups)
+      == callouts.assess(running_on).nurses.map(nurse => nurse.groups)
   }
 }

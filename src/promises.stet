@@ -50,20 +50,27 @@ spec fn is_in_minimum(groups: [calls.Group], kind: calls.Kind, minute: Int) -> B
   }
 }
 
-// Rule 1. A call starts its whole minimum, unless it comes under an earlier call or minimum, or
-// begins while the nurse is at work. Calls that begin together share the longest.
+// Rules 1 and 14. A call starts its whole minimum, unless it comes under an earlier call or
+// minimum, begins while the nurse is at work, or takes them from ordered work. Calls that begin
+// together share the longest.
 spec fn NurseOutcome.groups_calls(self, agreement: Agreement, nurse: Nurse) -> Bool {
   calls.minimums_are_apart(@groups)
     and calls.open_when_due(@groups, calls_of(agreement, nurse))
     and calls.list_each_once(@groups, calls_of(agreement, nurse))
     and every group in @groups {
       group.belongs_together()
-        and if @is_at_work(nurse, group.start) {
+        and if @is_at_work(nurse, group.start) or comes_from_ordered_work(nurse, group.start) {
           group.minimum_minutes == 0
         } else {
           group.has_whole_minimum(calls_of(agreement, nurse))
         }
     }
+}
+
+// The nurse was ordered in right up to this minute, and doesn't go off shift at it.
+spec fn comes_from_ordered_work(nurse: Nurse, minute: Int) -> Bool {
+  goes_off_shift = covers(nurse.shifts, minute - 1) and not covers(nurse.shifts, minute)
+  covers(nurse.ordered_in, minute - 1) and not goes_off_shift
 }
 
 // A call rate is earned in a minimum, and by work outside a shift or in hours lost to rest. Outside
