@@ -45,6 +45,9 @@ Calls
 - A call that begins while the nurse is at work starts no minimum, and only earns the call rate
   outside the shift. One that wakes a nurse in hours lost to rest does start a minimum, and is paid
   for as long as it lasts.
+- A callout or phone advice that begins just as an order ends starts no minimum, whether or not the
+  nurse comes back. If they go off shift in that minute, it starts one like any call as a shift ends.
+  So does a callout that begins later, even if phone advice fills the gap.
 - Time `ordered_in` has no minimum. Outside a shift, it's paid at the callout rate or the higher rate.
 - Spans may overlap and come in any order. A minute that could earn both call rates gets the better,
   and counts as callout time if they're equal.

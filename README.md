@@ -40,6 +40,9 @@ they're released, and their rest then starts again. So for one who stays all day
 `available` is time off shift when they can be ordered in. By itself it earns nothing, and changes no
 report.
 
+**A call that begins just as an order ends starts no minimum,** since the nurse was never released.
+The exception is when their shift ends in that same minute.
+
 **A callout can have its own minimum,** such as six hours for a medevac:
 
 ```json
@@ -50,9 +53,9 @@ That takes the place of the agreement's, and may be longer or shorter. It's a wh
 the report says `No minimum`. Left out or `null`, it's the agreement's. Only a callout can have one,
 and it never changes rest, staffing or whom a plan orders in.
 
-It only counts if the callout starts a minimum. One that begins at work, inside another callout's
-minimum, or during or straight after another callout still starts none, and lengthens none. Callouts
-that begin in the same minute share the longest of their minimums.
+It only counts if the callout starts a minimum. One that takes the nurse from work, or begins inside
+another callout's minimum, or during or straight after another callout, still starts none, and
+lengthens none. Callouts that begin in the same minute share the longest of their minimums.
 
 **A short gap needs `break_minutes`.** A gap between a nurse's shifts that's shorter than
 `agreement.rest.minutes` could be lunch or a short night. So a roster that has one is refused, with or
@@ -147,12 +150,12 @@ These are proved of every answer from `callouts.assess`, in terms of the roster 
 exact statements start at `assess` and in [src/promises.stet](src/promises.stet).
 
 - **Minimums.** No callout starts a minimum inside another callout's, and no phone call starts one
-  inside any. A call starts a whole minimum, its own or else the agreement's, unless it begins at
-  work, or comes under an earlier call or minimum as NOTES.md says. Callouts that begin together
-  share the longest. No call is dropped or listed twice.
-- **A call that begins at work starts no minimum.** This is proved only if its first minute is
-  ordered in, or on shift and not protected. A callout just as an order ends can still start one,
-  though the nurse never left. Plans can overpay that way, as [REVIEWS.md](REVIEWS.md) shows.
+  inside any. A call starts a whole minimum, its own or else the agreement's, unless it takes the
+  nurse from work, or comes under an earlier call or minimum as NOTES.md says. Callouts that begin
+  together share the longest. No call is dropped or listed twice.
+- **A call that takes a nurse from work starts no minimum.** That's one whose first minute is ordered
+  in, or on shift and not protected, and one that begins just as an order ends, unless the nurse
+  goes off shift then too.
 - **Call pay.** Every minute of a minimum, and of a call outside a shift or in required rest, is paid
   at the agreement's rate for that kind of call or a better one. Time ordered in is paid like a
   callout with no minimum. No other minute gets call pay, and none gets both the callout rate and

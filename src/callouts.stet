@@ -87,7 +87,10 @@ fn assess_nurse(agreement: Agreement, nurse: Nurse) -> NurseOutcome {
   work = if agreement.rest.phone_is_work { in_person.plus(on_phone) } else { in_person }
   recovery = rest.recover(agreement.rest, shifts, work)
   at_work = shifts.minus(recovery.protected()).plus(ordered_in)
-  groups = group_calls(agreement, nurse, at_work)
+
+  // A call just as an order ends takes the nurse from work, unless they go off shift then too.
+  no_minimum = at_work.plus(ordered_in.ends().minus(shifts.ends()))
+  groups = group_calls(agreement, nurse, no_minimum)
 
   facts = pay.Facts {
     shifts,
@@ -146,13 +149,13 @@ fn assess_nurse(agreement: Agreement, nurse: Nurse) -> NurseOutcome {
   }
 }
 
-fn group_calls(agreement: Agreement, nurse: Nurse, at_work: Timeline) -> List<calls.Group> {
+fn group_calls(agreement: Agreement, nurse: Nurse, no_minimum: Timeline) -> List<calls.Group> {
   claim calls.minimums_are_apart(result)
   claim calls.open_when_due(result, calls_of(agreement, nurse))
     and calls.list_each_once(result, calls_of(agreement, nurse))
   claim every group in result {
     group.belongs_together()
-      and if at_work.holds(group.start) {
+      and if no_minimum.holds(group.start) {
         group.minimum_minutes == 0
       } else {
         group.has_whole_minimum(calls_of(agreement, nurse))
@@ -171,7 +174,7 @@ fn group_calls(agreement: Agreement, nurse: Nurse, at_work: Timeline) -> List<ca
     minimum_minutes: agreement.phone.minimum_minutes,
   })
 
-  calls.group(callouts + phone, at_work)
+  calls.group(callouts + phone, no_minimum)
 }
 
 proof fn minimums_fit_calendar(agreement: Agreement, nurse: Nurse, groups: [calls.Group]) {

@@ -136,9 +136,9 @@ pub spec fn Group.has_whole_minimum(self, calls: [Call]) -> Bool {
     }
 }
 
-// The calls may overlap, and be in any order. One that begins while the nurse is `at_work` starts
-// no minimum.
-pub fn group(calls: [Call], at_work: Timeline) -> List<Group> {
+// The calls may overlap, and be in any order. One that begins in a minute of `no_minimum` starts
+// none.
+pub fn group(calls: [Call], no_minimum: Timeline) -> List<Group> {
   claim minimums_are_apart(result)
   claim open_when_due(result, calls)
   claim list_each_once(result, calls)
@@ -151,7 +151,7 @@ pub fn group(calls: [Call], at_work: Timeline) -> List<Group> {
 
   // A group that began away from work has its whole minimum.
   claim every each in result {
-    if at_work.holds(each.start) {
+    if no_minimum.holds(each.start) {
       each.minimum_minutes == 0
     } else {
       each.has_whole_minimum(calls)
@@ -203,7 +203,7 @@ pub fn group(calls: [Call], at_work: Timeline) -> List<Group> {
       reaches.extend(call.kind, index, just_after)
     } else {
       start = call.span.from
-      minimum_minutes = if at_work.has(start) { 0 } else { call.minimum_minutes }
+      minimum_minutes = if no_minimum.has(start) { 0 } else { call.minimum_minutes }
       reaches.extend(call.kind, groups.size, max(just_after, start + minimum_minutes))
       groups.push(Group { kind: call.kind, start, minimum_minutes, calls: [call] })
     }

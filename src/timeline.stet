@@ -91,6 +91,15 @@ pub fn Timeline.shared_with(self, other: Timeline) -> Timeline {
   @minus(@minus(other))
 }
 
+// The first minute after each run.
+pub fn Timeline.ends(self) -> Timeline {
+  claim every minute: Minute {
+    result.holds(minute) == (@holds(minute - 1) and not @holds(minute))
+  }
+
+  Timeline.of(@spans.map(run => Span { from: run.to, to: run.to + 1 }))
+}
+
 // The minutes of `window` that aren't in this set.
 pub fn Timeline.gaps(self, window: Span) -> Timeline {
   claim every minute: Minute {
