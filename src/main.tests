@@ -939,6 +939,85 @@ test "a call as an order ends has no minimum, unless the shift ends too" with sc
     """)
 }
 
+test "a plan pays the higher rate to a sleepless nurse on her day off" with scenarios {
+  ann = with_spans(off_shift("Ann", 60, all_day()), "callouts", [span("07 21:00", "08 08:00")])
+  expect_plan(at_seven, roster_text([session("08 08:30", "08 17:00")], [ann]), """
+    Cover from 2027-01-08 07:00
+      order in Ann 2027-01-08 08:30 to 17:00, longest rest 0h30
+      closed 8h30 before, 0h00 after
+      short 0h00 before, 0h00 after
+      extra cost 1020.00
+
+    Clinic 2027-01-08 08:30 to 17:00: opens on time
+      fully staffed
+
+    Ann
+      Minimum for callout 2027-01-07 21:00 to 2027-01-08 01:00
+        callout 2027-01-07 21:00 to 2027-01-08 08:00
+      Worked before rest was complete 2027-01-08 08:30 to 17:00
+      Callout pay  11h00  x 1.50   990.00
+      Higher rate   8h30  x 2.00  1020.00
+      Total                       2010.00
+    """)
+}
+
+fn ordered_on_day_off(name: Str, ordered_in: [Text], callouts: [Text]) -> Text {
+  with_spans(nurse(name, [], callouts: callouts), "ordered_in", ordered_in)
+}
+
+test "rest is judged before an order that begins a day, and before no other" with scenarios {
+  first = span("08 08:30", "08 12:00")
+  both = [first, span("08 13:00", "08 17:00")]
+  dina = on_days("Dina", [span("08 18:00", "08 19:00")])
+  nurses = [
+    ordered_on_day_off("Ann", both, [span("07 23:30", "08 00:30")]),
+    ordered_on_day_off("Bea", both, [span("07 23:30", "08 00:31"), span("08 20:00", "08 21:00")]),
+    ordered_on_day_off(
+      "Cora",
+      [first],
+      [span("08 02:00", "08 03:00"), span("08 07:30", "08 08:30")],
+    ),
+    with_spans(dina, "ordered_in", [span("08 22:00", "08 23:00")]),
+  ]
+
+  expect_report(roster_text([], nurses), """
+    Ann
+      Minimum for callout 2027-01-07 23:30 to 2027-01-08 03:30
+        callout 2027-01-07 23:30 to 2027-01-08 00:30
+      Callout pay  11h30  x 1.50  1035.00
+      Total                       1035.00
+
+    Bea
+      Minimum for callout 2027-01-07 23:30 to 2027-01-08 03:30
+        callout 2027-01-07 23:30 to 2027-01-08 00:31
+      Minimum for callout 2027-01-08 20:00 to 2027-01-09 00:00
+        callout 2027-01-08 20:00 to 21:00
+      Worked before rest was complete 2027-01-08 08:30 to 12:00
+      Worked before rest was complete 2027-01-08 13:00 to 17:00
+      Worked before rest was complete 2027-01-08 20:00 to 21:00
+      Callout pay  7h00  x 1.50   630.00
+      Higher rate  8h30  x 2.00  1020.00
+      Total                      1650.00
+
+    Cora
+      Minimum for callout 2027-01-08 02:00 to 06:00
+        callout 2027-01-08 02:00 to 03:00
+      Minimum for callout 2027-01-08 07:30 to 11:30
+        callout 2027-01-08 07:30 to 08:30
+      Worked before rest was complete 2027-01-08 08:30 to 12:00
+      Callout pay  5h00  x 1.50  450.00
+      Higher rate  3h30  x 2.00  420.00
+      Total                      870.00
+
+    Dina
+      Minimum for callout 2027-01-08 18:00 to 22:00
+        callout 2027-01-08 18:00 to 19:00
+      Shift 2027-01-08 08:30, longest rest 11h00: rested
+      Callout pay  5h00  x 1.50  450.00
+      Total                      450.00
+    """)
+}
+
 // Changes one byte of the example, or truncates it there.
 test "damaged input is reported on or refused, without a panic" (position: u16, new_byte: u8?) {
   var input = copy example
