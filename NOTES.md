@@ -30,6 +30,8 @@
 13. The order in which callouts are listed changes nobody's pay.
 14. A nurse who is called away from ordered work gets no minimum for it, unless their shift ends
     just as the order does.
+15. A nurse whose day begins with an order, after too little rest, gets the higher rate until
+    released.
 
 ## Other rules
 

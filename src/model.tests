@@ -42,6 +42,15 @@ fn starts_tired(rules: rest.Rules, nurse: Nurse, minute: Minute) -> Bool {
   starts_day(rules, nurse, minute) and longest_rest(rules, nurse, minute) < rules.minutes
 }
 
+fn is_ordered_in_tired(rules: rest.Rules, nurse: Nurse, minute: Minute) -> Bool {
+  if not is_in(nurse.ordered_in, minute) or is_in(nurse.shifts, minute) { return false }
+  for before in minute - rules.minutes..minute {
+    if is_in(nurse.shifts, before) or is_in(nurse.ordered_in, before) { return false }
+  }
+
+  longest_rest(rules, nurse, minute) < rules.minutes
+}
+
 // Whether working in this minute leaves no room for a rest that the next shift still needs.
 fn spoils_next_day(rules: rest.Rules, nurse: Nurse, minute: Minute) -> Bool {
   for later in minute..=minute + rules.minutes {
@@ -57,7 +66,10 @@ fn live_through(rules: rest.Rules, nurse: Nurse) -> List<State> {
   for minute in 0..horizon {
     if is_work(rules, nurse, minute) {
       works_into_day = is_work(rules, nurse, minute - 1) and starts_tired(rules, nurse, minute)
-      if rest_left > 0 or works_into_day { is_unrested = true }
+      if rest_left > 0 or works_into_day or is_ordered_in_tired(rules, nurse, minute) {
+        is_unrested = true
+      }
+
       if is_unrested or spoils_next_day(rules, nurse, minute) { is_owed_rest = true }
       states.push(State { is_resting: false, is_unrested })
     } else {

@@ -137,16 +137,20 @@ spec fn NurseOutcome.pays_for_rest(self, nurse: Nurse) -> Bool {
   }
 }
 
-// Rule 3. The higher rate goes to unrested work and nothing else. That takes in all work in
-// required rest, and doesn't stop until the nurse is released.
+// Rules 3 and 15. The higher rate goes to unrested work and nothing else. That takes in all work in
+// required rest, and an order that begins a day after too little rest. It doesn't stop until the
+// nurse is released.
 spec fn NurseOutcome.pays_higher_rate(self, agreement: Agreement, nurse: Nurse) -> Bool {
   higher = @pay.higher.time
   work = work_of(agreement, nurse)
   pay.is_priced(@pay.higher, higher, nurse.hourly_wage, agreement.higher_rate)
     and every minute: Minute {
       is_working = covers(work, minute) or @in_clinic.holds(minute)
+      is_ordered_in_tired =
+        rest.starts_order_tired(agreement.rest, nurse.shifts, work, nurse.ordered_in, minute)
       higher.holds(minute) == @recovery.unrested.holds(minute)
         and (if is_working and @recovery.required.holds(minute) { higher.holds(minute) })
+        and (if is_ordered_in_tired { higher.holds(minute) })
         and (if higher.holds(minute) and covers(work, minute + 1) { higher.holds(minute + 1) })
     }
 }

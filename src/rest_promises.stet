@@ -35,6 +35,25 @@ pub spec fn starts_tired(rules: Rules, shifts: [Span], work: [Span], day: Int) -
   starts_day(rules, shifts, day) and not has_rest(rules, shifts, work, day, rules.minutes)
 }
 
+// The nurse has been off shift for as long as a whole rest, but hasn't had one.
+pub spec fn is_tired_off_shift(rules: Rules, shifts: [Span], work: [Span], minute: Int) -> Bool {
+  covers_none(shifts, minute - rules.minutes, minute + 1)
+    and not has_rest(rules, shifts, work, minute, rules.minutes)
+}
+
+// An order begins the nurse's day at this minute, after too little rest.
+pub spec fn starts_order_tired(
+  rules: Rules,
+  shifts: [Span],
+  work: [Span],
+  orders: [Span],
+  minute: Int,
+) -> Bool {
+  covers(orders, minute)
+    and covers_none(orders, minute - rules.minutes, minute)
+    and is_tired_off_shift(rules, shifts, work, minute)
+}
+
 // The next day starts without enough rest, and a whole rest no longer fits after this minute.
 pub spec fn is_too_late(rules: Rules, shifts: [Span], work: [Span], minute: Int) -> Bool {
   any day in minute + 1..=minute + rules.minutes {
