@@ -65,10 +65,12 @@ Rest
   shift.
 - If an unrested nurse's call runs into the shift, the higher rate begins with the shift.
 - The return time that's reported is the end of the last rest, after any interruptions.
+- If a call runs into an order that begins a tired day, the higher rate begins with the order.
+- Orders that touch or overlap are one order, so only the first can begin a day.
 
 Pay
-- The higher rate covers any work, calls included, but only once rest is required. A call before
-  that point earns the call rate.
+- The higher rate covers any work, calls included, but only once rest is required or a tired day has
+  begun. A call before that point earns the call rate.
 - A minimum is paid in full, on top of wages or rest pay. So is phone advice in hours lost to rest,
   when `phone_is_work` is false.
 - The higher rate replaces the wage during a shift, and the call rate outside one.

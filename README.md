@@ -43,6 +43,13 @@ report.
 **A call that begins just as an order ends starts no minimum,** since the nurse was never released.
 The exception is when their shift ends in that same minute.
 
+**An order can begin a day,** if it begins off shift, with none of that nurse's shifts or orders in the
+`rest.minutes` before it. Their rest is measured as it is before a shift. If it's too little, they get
+the higher rate from the order's start until they're released, and a whole rest is then required.
+Calls before the order earn no higher rate because of it. The report shows
+`Worked before rest was complete`, and no `Shift` line. **An order that comes sooner after a shift or
+another order isn't judged this way,** however little the nurse has slept.
+
 **A callout can have its own minimum,** such as six hours for a medevac:
 
 ```json
@@ -161,17 +168,19 @@ exact statements start at `assess` and in [src/promises.stet](src/promises.stet)
   callout with no minimum. No other minute gets call pay, and none gets both the callout rate and
   the phone rate.
 - **Rest.** A whole rest is required when a nurse who hasn't had one is released too late to have it
-  before the working day. It starts again after any work that interrupts it, and is required at no
-  other time. After a night with calls, nobody is expected on shift before they've had enough
-  unbroken rest. They can still be ordered in.
+  before the working day, or is released from a day that began with an order after too little rest.
+  It starts again after any work that interrupts it, and is required at no other time. After a night
+  with calls, nobody is expected on shift before they've had enough unbroken rest. They can still be
+  ordered in.
 - **Return times.** Each working day is listed with the longest rest in its window, since the last
   scheduled shift. A return time is the first minute that isn't protected, and comes straight after
   a whole unbroken rest. If `break_minutes` is left out, a day only begins after enough time off shift
   for a whole rest, so lunch is never taken for a night.
 - **Rest pay.** Every scheduled minute in required rest is paid, at the whole wage or else at the
   higher rate. No other minute gets rest pay.
-- **The higher rate** starts when a nurse works during required rest, or works on into a shift after
-  too short a night. It lasts until they're released. No other minute gets it.
+- **The higher rate** starts when a nurse works during required rest, works on into a shift after
+  too short a night, or begins a day with an order after one. It lasts until they're released. No
+  other minute gets it.
 - **Amounts.** Each line of pay is its minutes at the nurse's wage and that line's rate, to the
   nearest cent, and the total is their sum.
 - **The clinic.** Its head count is the nurses who are ordered in, or on shift and not protected,
@@ -187,8 +196,7 @@ exact statements start at `assess` and in [src/promises.stet](src/promises.stet)
 In the rules on rest and the higher rate:
 
 - Calls and work mean callouts, time ordered in and, unless `phone_is_work` is false, phone advice.
-- A night is only judged if a shift in the roster follows it. So a nurse who is ordered in on a day
-  off can have had no sleep, and still get no required rest or higher rate.
+- A night is only judged if a shift in the roster follows it, or an order that begins a day.
 - Time that the roster leaves empty counts as rest. So include the shift before each night too, or a
   tired nurse may be shown as rested.
 

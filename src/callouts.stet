@@ -85,7 +85,7 @@ fn assess_nurse(agreement: Agreement, nurse: Nurse) -> NurseOutcome {
   in_person = on_callout.plus(ordered_in)
 
   work = if agreement.rest.phone_is_work { in_person.plus(on_phone) } else { in_person }
-  recovery = rest.recover(agreement.rest, shifts, work)
+  recovery = rest.recover(agreement.rest, shifts, work, ordered_in)
   at_work = shifts.minus(recovery.protected()).plus(ordered_in)
 
   // A call just as an order ends takes the nurse from work, unless they go off shift then too.
@@ -122,6 +122,10 @@ fn assess_nurse(agreement: Agreement, nurse: Nurse) -> NurseOutcome {
     }
   }
 
+  prove every minute: Minute {
+    if facts.on_phone.holds(minute) or facts.phone_minimums.holds(minute) { calendar.has(minute) }
+  }
+
   proof timeline.fits_in(time.callout, calendar)
   proof timeline.fits_in(time.phone, calendar)
   proof timeline.fits_in(time.higher, calendar)
@@ -135,6 +139,8 @@ fn assess_nurse(agreement: Agreement, nurse: Nurse) -> NurseOutcome {
     nurse.shifts,
     work,
     work_of(agreement, nurse),
+    ordered_in,
+    nurse.ordered_in,
     recovery,
     mornings,
   )

@@ -48,6 +48,29 @@ test "the higher rate goes on past the end of the rest, until the nurse is relea
   expect outcome.clinic[0].opens_at == at(900)
 }
 
+fn higher_rate_time(nurse: Nurse) -> List<Span> { alone(nurse).nurses[0].pay.higher.time.spans }
+
+test "a tired order gets the higher rate from its own start until the release" {
+  nurse = Nurse {
+    ..ann(),
+    shifts: [],
+    callouts: [called_out(200, 900), called_out(1200, 1300)],
+    ordered_in: [between(830, 1200)],
+  }
+
+  expect higher_rate_time(nurse) == [between(830, 1300)]
+  expect alone(nurse).nurses[0].recovery.required.spans == [between(1300, 2100)]
+}
+
+test "an order is only judged once there's been time for a whole rest since a shift or order" {
+  order = between(2500, 2600)
+  nurse = Nurse { ..ann(), shifts: [], callouts: [called_out(1800, 1900)], ordered_in: [order] }
+  expect higher_rate_time(Nurse { ..nurse, shifts: [between(830, 1700)] }) == [order]
+  expect higher_rate_time(Nurse { ..nurse, shifts: [between(830, 1701)] }).is_empty()
+  expect higher_rate_time(Nurse { ..nurse, ordered_in: [order, between(830, 1700)] }) == [order]
+  expect higher_rate_time(Nurse { ..nurse, ordered_in: [order, between(830, 1701)] }).is_empty()
+}
+
 test "phone advice breaks rest unless the agreement says that it isn't work" {
   nurse = Nurse { ..ann(), phone: [between(300, 305)] }
   expect alone(nurse).nurses[0].mornings[0].verdict == :protected_until(at(1105))

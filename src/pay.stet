@@ -51,6 +51,16 @@ pub fn paid_time(rates: Rates, facts: Facts) -> PaidTime {
     if is_guaranteed or (is_worked and not is_expected) { is_paid }
   }
 
+  // A call rate is only paid for that kind of work, or in its minimum.
+  claim every minute: Minute {
+    (if result.callout.holds(minute) {
+      facts.in_person.holds(minute) or facts.callout_minimums.holds(minute)
+    })
+      and if result.phone.holds(minute) {
+        facts.on_phone.holds(minute) or facts.phone_minimums.holds(minute)
+      }
+  }
+
   // No minute is paid at both call rates.
   claim every minute: Minute {
     not (result.callout.holds(minute) and result.phone.holds(minute))

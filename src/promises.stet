@@ -161,6 +161,7 @@ spec fn NurseOutcome.protects_rest(self, agreement: Agreement, nurse: Nurse) -> 
     agreement.rest,
     nurse.shifts,
     work_of(agreement, nurse),
+    nurse.ordered_in,
     @recovery,
     @mornings,
   )

@@ -130,12 +130,68 @@ fn too_late_to_recover(rules: Rules, shifts: Timeline, work: Timeline) -> Timeli
   Timeline.of(last_hours)
 }
 
-// `work` is all the work that breaks rest, apart from the shifts. The nurse is released at the end
-// of each of its runs.
-pub fn recover(rules: Rules, shifts: Timeline, work: Timeline) -> Recovery {
+// The first minute of each order that begins a day after too little rest.
+fn tired_order_starts(
+  rules: Rules,
+  shifts: Timeline,
+  work: Timeline,
+  orders: Timeline,
+) -> Timeline {
+  claim every minute: Minute {
+    result.holds(minute)
+      == starts_order_tired(rules, shifts.spans, work.spans, orders.spans, minute)
+  }
+
+  // A rest that began in one of these minutes would be cut short. They're found just once, since a
+  // long window can put the same work before many orders.
+  cut_short = Timeline.of(work.spans.map(run => Span { ..run, from: run.from - rules.minutes + 1 }))
+  prove every minute: Minute {
+    cut_short.holds(minute) != covers_none(work.spans, minute, minute + rules.minutes)
+  } by {
+    prove every run in work.spans {
+      if minute < run.to { work.holds(max(minute, run.from)) }
+    }
+  }
+
+  var starts = List<Span>()
+  for index, order in orders.spans {
+    invariant every start in starts {
+      start.to == start.from + 1
+        and starts_order_tired(rules, shifts.spans, work.spans, orders.spans, start.from)
+    }
+
+    invariant every done in orders.spans[..index] {
+      if starts_order_tired(rules, shifts.spans, work.spans, orders.spans, done.from) {
+        covers(starts, done.from)
+      }
+    }
+
+    prove if index > 0 { orders.holds(orders.spans[index - 1].to - 1) }
+    last_chance = order.from - rules.minutes
+    if index > 0 and last_chance < orders.spans[index - 1].to { continue }
+
+    window = Span { from: order.from - rules.window_minutes, to: order.from + 1 }
+    off_since = shifts.clear_since(window)
+    if last_chance < off_since { continue }
+
+    if cut_short.has_all(Span { from: off_since, to: last_chance + 1 }) {
+      starts.push(Span { from: order.from, to: order.from + 1 })
+    }
+  }
+
+  Timeline.of(starts)
+}
+
+// `work` is all the work that breaks rest, apart from the shifts, so it includes the `orders`. The
+// nurse is released at the end of each of its runs.
+pub fn recover(rules: Rules, shifts: Timeline, work: Timeline, orders: Timeline) -> Recovery {
   proved require tells_breaks_from_nights(rules, shifts.spans)
-  claim result.requires_what_is_owed(rules, shifts.spans, work.spans)
-  claim result.marks_what_is_unrested(rules, shifts.spans, work.spans)
+  proved require every minute: Minute {
+    if orders.holds(minute) { work.holds(minute) }
+  }
+
+  claim result.requires_what_is_owed(rules, shifts.spans, work.spans, orders.spans)
+  claim result.marks_what_is_unrested(rules, shifts.spans, work.spans, orders.spans)
   claim result.ends_with_whole_rests(rules, work.spans)
   claim result.expects_nobody_tired(rules, shifts.spans, work.spans)
 
@@ -170,6 +226,7 @@ pub fn recover(rules: Rules, shifts: Timeline, work: Timeline) -> Recovery {
   }
 
   too_late = too_late_to_recover(rules, shifts, work)
+  tired_orders = tired_order_starts(rules, shifts, work, orders)
   var required = List<Span>(), unrested = List<Span>()
   for at, run in work.spans {
     invariant every rest in required {
@@ -192,14 +249,17 @@ pub fn recover(rules: Rules, shifts: Timeline, work: Timeline) -> Recovery {
     }
 
     invariant every done in work.spans[..at] {
-      if meets(too_late.spans, done) {
+      if meets(too_late.spans, done) or meets(tired_orders.spans, done) {
         any rest in required { rest.from == done.to }
       }
     }
 
     invariant every rest in required {
       any done in work.spans[..at] {
-        done.to == rest.from and (meets(too_late.spans, done) or covers(required, done.from))
+        done.to == rest.from
+          and (meets(too_late.spans, done)
+            or meets(tired_orders.spans, done)
+            or covers(required, done.from))
       }
     }
 
@@ -209,12 +269,28 @@ pub fn recover(rules: Rules, shifts: Timeline, work: Timeline) -> Recovery {
       }
     }
 
+    invariant every done in work.spans[..at] {
+      every minute in done.from..done.to {
+        if tired_orders.holds(minute) { covers(unrested, minute) }
+      }
+    }
+
     invariant every span in unrested {
-      covers(required, span.from) or (work.holds(span.from - 1) and ends_at(too_late, span.from))
+      covers(required, span.from)
+        or tired_orders.holds(span.from)
+        or (work.holds(span.from - 1) and ends_at(too_late, span.from))
     }
 
     prove every night in too_late.spans {
       too_late.holds(night.to - 1) and not too_late.holds(night.to)
+    }
+
+    // The order is unrested from its own start, even if a call led straight into it.
+    tired_order = tired_orders.overlapping(run).first()
+    if tired_order is some(start) {
+      prove tired_orders.holds(start.from) and not work.holds(run.from - 1)
+      prove run.from <= start.from
+      unrested.push(Span { from: start.from, to: run.to })
     }
 
     if required.last() is some(rest) and run.from < rest.to {
@@ -224,7 +300,7 @@ pub fn recover(rules: Rules, shifts: Timeline, work: Timeline) -> Recovery {
 
       // Work that goes on into the day is unrested from the start of the shift.
       if night.to < run.to { unrested.push(Span { from: night.to, to: run.to }) }
-    } else {
+    } else if tired_order is none {
       continue
     }
 
@@ -233,9 +309,11 @@ pub fn recover(rules: Rules, shifts: Timeline, work: Timeline) -> Recovery {
 
   recovery = Recovery { required: Timeline.of(required), unrested: Timeline.of(unrested) }
   proof too_late_ends_at_tired_days(rules, shifts, work, too_late)
-  proof releases_are_ends_of_runs(rules, shifts, work, too_late, recovery.required)
+  proof releases_are_ends_of_runs(
+    rules, shifts, work, orders, too_late, tired_orders, recovery.required,
+  )
   prove every rest in required {
-    is_owed_rest(rules, shifts.spans, work.spans, recovery.required.spans, rest.from)
+    is_owed_rest(rules, shifts.spans, work.spans, orders.spans, recovery.required.spans, rest.from)
   }
 
   prove every run in work.spans {
@@ -244,8 +322,8 @@ pub fn recover(rules: Rules, shifts: Timeline, work: Timeline) -> Recovery {
     }
   }
 
-  proof protection_ends_with_whole_rests(rules, shifts, work, recovery)
-  proof nobody_is_expected_tired(rules, shifts, work, recovery)
+  proof protection_ends_with_whole_rests(rules, shifts, work, orders, recovery)
+  proof nobody_is_expected_tired(rules, shifts, work, orders, recovery)
   recovery
 }
 

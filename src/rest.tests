@@ -5,7 +5,7 @@ import ./samples { Sketch, at, between, is_in, spans_of }
 const usual = Rules { minutes: 480, window_minutes: 660, break_minutes: 60 }
 
 fn recovery_after(work: [Span], shifts: [Span] = [between(830, 1700)]) -> Recovery {
-  recover(usual, Timeline.of(shifts), Timeline.of(work))
+  recover(usual, Timeline.of(shifts), Timeline.of(work), Timeline.of([]))
 }
 
 fn verdicts(work: [Span], shifts: [Span] = [between(830, 1700)]) -> List<Verdict> {
@@ -64,7 +64,7 @@ test "after a night with calls, nobody is expected at work without a whole rest"
   rules = Rules { minutes: needed, window_minutes: needed + slack - 1, break_minutes: 0 }
   shifts = spans_of(shift_sketches)
   work = spans_of(work_sketches)
-  protected = recover(rules, Timeline.of(shifts), Timeline.of(work)).protected()
+  protected = recover(rules, Timeline.of(shifts), Timeline.of(work), Timeline.of([])).protected()
 
   for shift in shifts {
     // Walk back through the night from the first minute at which the nurse is expected.
@@ -100,8 +100,14 @@ test "a tracker counts hours lost to rest as rest, and starts the rest again aft
 }
 
 // Feeds a tracker in pieces of up to `step` minutes, and asks it about the start of each.
-fn expect_tracker_agrees(rules: Rules, shifts: Timeline, work: Timeline, step: Int) {
-  protected = recover(rules, shifts, work).protected()
+fn expect_tracker_agrees(
+  rules: Rules,
+  shifts: Timeline,
+  work: Timeline,
+  orders: Timeline,
+  step: Int,
+) {
+  protected = recover(rules, shifts, work, orders).protected()
   busy = shifts.minus(protected).plus(work)
   var tracker = Tracker.new(rules, shifts, -100), now = 0
   while now < 100 {
@@ -139,6 +145,8 @@ test "a tracker agrees with recover, which sees all the work at once" {
     rules = Rules { minutes, window_minutes, break_minutes: rng.below(min(minutes, 3)) }
     shifts = draw_timeline(edit rng, 12)
     work = draw_timeline(edit rng, 1 + rng.below(12))
-    expect_tracker_agrees(rules, shifts, work, 1 + rng.below(12))
+    step = 1 + rng.below(12)
+    orders = work.shared_with(draw_timeline(edit rng, 12))
+    expect_tracker_agrees(rules, shifts, work, orders, step)
   }
 }

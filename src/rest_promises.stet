@@ -1,5 +1,6 @@
 // What the rules about rest mean, minute by minute. `work` is all the work that breaks rest, apart
-// from the shifts. Nothing here calls the code that it judges.
+// from the shifts, and `orders` is the part of it that's ordered in. Nothing here calls the code
+// that it judges.
 part of rest
 
 // One shift ends at `from`, and the next begins at `to`, less than a whole rest later.
@@ -61,18 +62,22 @@ pub spec fn is_too_late(rules: Rules, shifts: [Span], work: [Span], minute: Int)
   }
 }
 
-// The nurse is released now, from work that came too late to recover or met required rest.
+// The nurse is released now, from work that came too late to recover, met required rest or took in
+// an order that began their day tired.
 pub spec fn is_owed_rest(
   rules: Rules,
   shifts: [Span],
   work: [Span],
+  orders: [Span],
   required: [Span],
   release: Int,
 ) -> Bool {
   not covers(work, release) and any worked: Minute {
     worked < release
       and covers_all(work, worked, release)
-      and (is_too_late(rules, shifts, work, worked) or covers(required, worked))
+      and (is_too_late(rules, shifts, work, worked)
+        or covers(required, worked)
+        or starts_order_tired(rules, shifts, work, orders, worked))
   }
 }
 
@@ -83,27 +88,30 @@ pub spec fn Recovery.requires_what_is_owed(
   rules: Rules,
   shifts: [Span],
   work: [Span],
+  orders: [Span],
 ) -> Bool {
   every minute: Minute {
     @required.holds(minute) == any release in minute - rules.minutes + 1..=minute {
-      is_owed_rest(rules, shifts, work, @required.spans, release)
+      is_owed_rest(rules, shifts, work, orders, @required.spans, release)
     }
   }
 }
 
-// Work is unrested from when it meets required rest, or runs on into a day that starts without
-// enough, until the release. No other work is.
+// Work is unrested from when it meets required rest, runs on into a day that starts without
+// enough, or begins such a day with an order, until the release. No other work is.
 pub spec fn Recovery.marks_what_is_unrested(
   self,
   rules: Rules,
   shifts: [Span],
   work: [Span],
+  orders: [Span],
 ) -> Bool {
   every minute: Minute {
     runs_into_day = covers(work, minute - 1) and starts_tired(rules, shifts, work, minute)
+    begins_day = starts_order_tired(rules, shifts, work, orders, minute)
     @unrested.holds(minute)
       == (covers(work, minute)
-        and (@required.holds(minute) or runs_into_day or @unrested.holds(minute - 1)))
+        and (@required.holds(minute) or runs_into_day or begins_day or @unrested.holds(minute - 1)))
   }
 }
 
@@ -186,11 +194,12 @@ pub spec fn is_judged_rightly(
   rules: Rules,
   shifts: [Span],
   work: [Span],
+  orders: [Span],
   recovery: Recovery,
   listed: [Morning],
 ) -> Bool {
-  recovery.requires_what_is_owed(rules, shifts, work)
-    and recovery.marks_what_is_unrested(rules, shifts, work)
+  recovery.requires_what_is_owed(rules, shifts, work, orders)
+    and recovery.marks_what_is_unrested(rules, shifts, work, orders)
     and recovery.ends_with_whole_rests(rules, work)
     and recovery.expects_nobody_tired(rules, shifts, work)
     and lists_every_day(rules, shifts, listed)

@@ -1,6 +1,7 @@
 // Follows one nurse's rest forward in time. `recover` needs all the work at once, but a plan only
 // learns of its orders as it goes. Later work never changes whether a nurse is protected now, so
-// the two agree.
+// the two agree about every minute on shift. The rest that follows a tired order changes none of
+// those, so it isn't followed here.
 part of rest
 
 // It's told of the nurse's work and shifts in order of time, and a run may come in any pieces.

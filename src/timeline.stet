@@ -159,7 +159,10 @@ proof fn is_in_one_run(timeline: Timeline, from: Int, to: Int) {
 // The runs that share a minute with `window`, uncut.
 pub fn Timeline.overlapping(self, window: Span) -> [Span] {
   claim are_apart(result)
-  claim every run in result { window.from < run.to and run.from < window.to }
+  claim every run in result {
+    @spans.has(run) and window.from < run.to and run.from < window.to
+  }
+
   claim every minute: Minute {
     if window.has(minute) { covers(result, minute) == @holds(minute) }
   }
@@ -167,6 +170,15 @@ pub fn Timeline.overlapping(self, window: Span) -> [Span] {
   first = @spans.partition_point(run => run.to <= window.from)
   end = @spans.partition_point(run => run.from < window.to)
   @spans[first..end]
+}
+
+// The earliest time from which the rest of `window` has no minute in this set.
+pub fn Timeline.clear_since(self, window: Span) -> Minute {
+  claim window.from <= result <= window.to and covers_none(@spans, result, window.to)
+  claim result == window.from or @holds(result - 1)
+
+  last = @overlapping(window).last() else return window.from
+  min(last.to, window.to)
 }
 
 // The unbroken run that this minute is in.

@@ -30,23 +30,33 @@ proof fn releases_are_ends_of_runs(
   rules: Rules,
   shifts: Timeline,
   work: Timeline,
+  orders: Timeline,
   too_late: Timeline,
+  tired_orders: Timeline,
   required: Timeline,
 ) {
+  require every minute: Minute {
+    tired_orders.holds(minute)
+      == starts_order_tired(rules, shifts.spans, work.spans, orders.spans, minute)
+  }
+
   require every minute: Minute {
     too_late.holds(minute) == is_too_late(rules, shifts.spans, work.spans, minute)
   }
 
   claim every run in work.spans {
-    if meets(too_late.spans, run) or required.holds(run.from) {
-      is_owed_rest(rules, shifts.spans, work.spans, required.spans, run.to)
+    if meets(too_late.spans, run) or meets(tired_orders.spans, run) or required.holds(run.from) {
+      is_owed_rest(rules, shifts.spans, work.spans, orders.spans, required.spans, run.to)
     }
   }
 
   claim every release: Minute {
-    if is_owed_rest(rules, shifts.spans, work.spans, required.spans, release) {
+    if is_owed_rest(rules, shifts.spans, work.spans, orders.spans, required.spans, release) {
       any run in work.spans {
-        run.to == release and (meets(too_late.spans, run) or meets(required.spans, run))
+        run.to == release
+          and (meets(too_late.spans, run)
+            or meets(tired_orders.spans, run)
+            or meets(required.spans, run))
       }
     }
   } by {
@@ -58,11 +68,12 @@ proof fn work_is_followed_by_rest(
   rules: Rules,
   shifts: Timeline,
   work: Timeline,
+  orders: Timeline,
   recovery: Recovery,
   worked: Int,
   later: Minute,
 ) {
-  require recovery.requires_what_is_owed(rules, shifts.spans, work.spans)
+  require recovery.requires_what_is_owed(rules, shifts.spans, work.spans, orders.spans)
   require work.holds(worked), worked < later <= worked + rules.minutes
   require is_too_late(rules, shifts.spans, work.spans, worked) or recovery.required.holds(worked)
   claim recovery.required.holds(later) or (work.holds(later - 1) and work.holds(later))
@@ -76,10 +87,11 @@ proof fn protection_ends_with_whole_rests(
   rules: Rules,
   shifts: Timeline,
   work: Timeline,
+  orders: Timeline,
   recovery: Recovery,
 ) {
-  require recovery.requires_what_is_owed(rules, shifts.spans, work.spans)
-  require recovery.marks_what_is_unrested(rules, shifts.spans, work.spans)
+  require recovery.requires_what_is_owed(rules, shifts.spans, work.spans, orders.spans)
+  require recovery.marks_what_is_unrested(rules, shifts.spans, work.spans, orders.spans)
   require every minute: Minute {
     if recovery.unrested.holds(minute - 1) { recovery.protects(minute) }
   }
@@ -95,7 +107,7 @@ proof fn protection_ends_with_whole_rests(
     spec release = end - rules.minutes
     prove every minute in release..end { not work.holds(minute) } by {
       if work.holds(minute) {
-        work_is_followed_by_rest(rules, shifts, work, recovery, minute, end)
+        work_is_followed_by_rest(rules, shifts, work, orders, recovery, minute, end)
       }
     }
   }
@@ -113,10 +125,11 @@ proof fn nobody_is_expected_tired(
   rules: Rules,
   shifts: Timeline,
   work: Timeline,
+  orders: Timeline,
   recovery: Recovery,
 ) {
-  require recovery.requires_what_is_owed(rules, shifts.spans, work.spans)
-  require recovery.marks_what_is_unrested(rules, shifts.spans, work.spans)
+  require recovery.requires_what_is_owed(rules, shifts.spans, work.spans, orders.spans)
+  require recovery.marks_what_is_unrested(rules, shifts.spans, work.spans, orders.spans)
   require recovery.ends_with_whole_rests(rules, work.spans)
   claim recovery.expects_nobody_tired(rules, shifts.spans, work.spans)
 
@@ -133,7 +146,7 @@ proof fn nobody_is_expected_tired(
     prove every worked in day - rules.minutes..day {
       if work.holds(worked) and covers_none(shifts.spans, worked, day) { recovery.protects(day) }
     } by {
-      work_is_followed_by_rest(rules, shifts, work, recovery, worked, day)
+      work_is_followed_by_rest(rules, shifts, work, orders, recovery, worked, day)
     }
   }
 
@@ -156,13 +169,16 @@ pub proof fn only_minutes_matter(
   given_shifts: [Span],
   work: Timeline,
   given_work: [Span],
+  orders: Timeline,
+  given_orders: [Span],
   recovery: Recovery,
   listed: [Morning],
 ) {
   require every minute: Minute { shifts.holds(minute) == covers(given_shifts, minute) }
   require every minute: Minute { work.holds(minute) == covers(given_work, minute) }
-  require is_judged_rightly(rules, shifts.spans, work.spans, recovery, listed)
-  claim is_judged_rightly(rules, given_shifts, given_work, recovery, listed)
+  require every minute: Minute { orders.holds(minute) == covers(given_orders, minute) }
+  require is_judged_rightly(rules, shifts.spans, work.spans, orders.spans, recovery, listed)
+  claim is_judged_rightly(rules, given_shifts, given_work, given_orders, recovery, listed)
 
   prove every day: Minute {
     starts_day(rules, shifts.spans, day) == starts_day(rules, given_shifts, day)
@@ -184,8 +200,15 @@ pub proof fn only_minutes_matter(
   }
 
   prove every minute: Minute {
-    is_owed_rest(rules, shifts.spans, work.spans, recovery.required.spans, minute)
-      == is_owed_rest(rules, given_shifts, given_work, recovery.required.spans, minute)
+    starts_order_tired(rules, shifts.spans, work.spans, orders.spans, minute)
+      == starts_order_tired(rules, given_shifts, given_work, given_orders, minute)
+  }
+
+  prove every minute: Minute {
+    is_owed_rest(rules, shifts.spans, work.spans, orders.spans, recovery.required.spans, minute)
+      == is_owed_rest(
+        rules, given_shifts, given_work, given_orders, recovery.required.spans, minute,
+      )
   }
 
   prove every morning in listed { morning.is_right(rules, given_shifts, given_work, recovery) } by {
