@@ -32,6 +32,7 @@
     just as the order does.
 15. A nurse whose day begins with an order, after too little rest, gets the higher rate until
     released.
+16. Rules 14 and 15 change nobody's return time, nor the clinic's staffing, nor whom a plan orders in.
 
 ## Other rules
 

@@ -200,10 +200,12 @@ In the rules on rest and the higher rate:
 - Time that the roster leaves empty counts as rest. So include the shift before each night too, or a
   tired nurse may be shown as rested.
 
-Two more rules compare a nurse's answers, and are proved in [src/comparisons.stet](src/comparisons.stet):
+Three more rules compare a nurse's answers, and are proved in [src/comparisons.stet](src/comparisons.stet):
 
 - Callouts' own minimums don't change the nurse's rest, return times or minutes in the clinic.
 - The same callouts in any order give the same pay, on every line.
+- Judging rest before an order changes no return time, nor which minutes on shift are protected. So
+  it changes no head count.
 
 For `cover.plan`:
 
@@ -223,7 +225,7 @@ gives. These are only tested:
 
 - That a plan has all the orders that it should, and none for a nurse who is spared or neither
   scheduled nor available. So are its hours, its extra cost and its text.
-- That callouts' own minimums don't change whom a plan orders in.
+- That neither minimums nor judging rest before an order change whom a plan orders in.
 - Reading the JSON, times on the station's clock, the report's text, the reason given for a refusal,
   and the exit codes. [A second example](examples/two-days.json) crosses a clock change.
 - That `assess` and `cover.plan` don't crash. Arithmetic and indexes that aren't proved safe are

@@ -29,6 +29,43 @@ pub proof fn order_changes_no_pay(agreement: Agreement, one: Nurse, other: Nurse
   }
 }
 
+// Rule 16. Say that `recovery` and `mornings` are what the rules on rest would give if no order
+// were judged. The nurse has those same return times, and is protected in the same minutes on
+// shift.
+pub proof fn judging_orders_changes_no_shift(
+  agreement: Agreement,
+  nurse: Nurse,
+  recovery: rest.Recovery,
+  mornings: [rest.Morning],
+) {
+  require can_assess(agreement, nurse)
+  require rest.is_judged_rightly(
+    agreement.rest,
+    nurse.shifts,
+    work_of(agreement, nurse),
+    [],
+    recovery,
+    mornings,
+  )
+  claim if assess_nurse(agreement, nurse) returns found {
+    rest.protect_same_shifts(nurse.shifts, found.recovery, recovery)
+      and rest.give_same_verdicts(found.mornings, mornings)
+  }
+
+  if assess_nurse(agreement, nurse) returns found {
+    rest.orders_change_no_shift(
+      agreement.rest,
+      nurse.shifts,
+      work_of(agreement, nurse),
+      nurse.ordered_in,
+      found.recovery,
+      found.mornings,
+      recovery,
+      mornings,
+    )
+  }
+}
+
 // What `Roster.check` makes sure of.
 spec fn can_assess(agreement: Agreement, nurse: Nurse) -> Bool {
   agreement.has_no_rate_above_higher()

@@ -1,5 +1,5 @@
 // Decides whether a nurse got enough unbroken rest, and what's owed if not.
-part rest_promises, rest_tracker, proofs/rest
+part rest_promises, rest_tracker, proofs/rest, proofs/tired_orders
 
 import json { Json }
 import ./timeline { Minute, Minutes, Span, Timeline, covers, covers_all, covers_none }

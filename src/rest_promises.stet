@@ -205,3 +205,17 @@ pub spec fn is_judged_rightly(
     and lists_every_day(rules, shifts, listed)
     and every morning in listed { morning.is_right(rules, shifts, work, recovery) }
 }
+
+pub spec fn protect_same_shifts(shifts: [Span], one: Recovery, other: Recovery) -> Bool {
+  every minute: Minute {
+    if covers(shifts, minute) { one.protects(minute) == other.protects(minute) }
+  }
+}
+
+pub spec fn give_same_verdicts(one: [Morning], other: [Morning]) -> Bool {
+  every a in one {
+    every b in other {
+      if a.shift_starts == b.shift_starts { a.verdict == b.verdict }
+    }
+  }
+}

@@ -1,0 +1,178 @@
+// Why judging rest before an order changes no shift. It only makes a difference while the nurse is
+// tired and off shift. If a shift comes before they've rested, it's owed that same rest anyway.
+part of rest
+
+spec fn Recovery.follows(self, rules: Rules, shifts: [Span], work: [Span], orders: [Span]) -> Bool {
+  @requires_what_is_owed(rules, shifts, work, orders)
+    and @marks_what_is_unrested(rules, shifts, work, orders)
+}
+
+spec fn Recovery.agrees_with(self, other: Recovery, minute: Int) -> Bool {
+  @required.holds(minute) == other.required.holds(minute)
+    and @unrested.holds(minute) == other.unrested.holds(minute)
+}
+
+// Without a whole rest, a nurse is still tired a minute later, whether or not a shift begins then.
+proof fn stays_tired(rules: Rules, shifts: [Span], work: [Span], minute: Int) {
+  require is_tired_off_shift(rules, shifts, work, minute - 1)
+  require not covers_none(work, minute - rules.minutes, minute)
+  claim is_tired_off_shift(rules, shifts, work, minute) or starts_tired(rules, shifts, work, minute)
+}
+
+// Until a whole rest after tired work, the nurse is still tired, or else has come to a shift for
+// which that work was too late.
+proof fn tired_work_lingers(
+  rules: Rules,
+  shifts: [Span],
+  work: [Span],
+  worked: Int,
+  release: Int,
+  minute: Int,
+) {
+  require is_tired_off_shift(rules, shifts, work, worked)
+  require worked < release, covers_all(work, worked, release)
+  require worked <= minute < release + rules.minutes
+  claim is_tired_off_shift(rules, shifts, work, minute)
+    or any late in worked..release { is_too_late(rules, shifts, work, late) }
+  decreases minute - worked
+
+  if worked < minute {
+    tired_work_lingers(rules, shifts, work, worked, release, minute - 1)
+    if is_tired_off_shift(rules, shifts, work, minute - 1) {
+      spec last_worked = min(minute, release) - 1
+      prove covers(work, last_worked)
+      stays_tired(rules, shifts, work, minute)
+      prove if starts_tired(rules, shifts, work, minute) {
+        is_too_late(rules, shifts, work, last_worked)
+      }
+    }
+  }
+}
+
+// Before `time`, the two differ only where the nurse is tired and off shift.
+spec fn agree_before(
+  rules: Rules,
+  shifts: [Span],
+  work: [Span],
+  one: Recovery,
+  other: Recovery,
+  time: Int,
+) -> Bool {
+  every minute: Minute {
+    minute >= time
+      or is_tired_off_shift(rules, shifts, work, minute)
+      or one.agrees_with(other, minute)
+  }
+}
+
+proof fn rest_is_owed_anyway(
+  rules: Rules,
+  shifts: [Span],
+  work: [Span],
+  orders: [Span],
+  one: Recovery,
+  other_orders: [Span],
+  other: Recovery,
+  release: Int,
+  minute: Minute,
+) {
+  require agree_before(rules, shifts, work, one, other, minute)
+  require not is_tired_off_shift(rules, shifts, work, minute)
+  require release <= minute < release + rules.minutes
+  require is_owed_rest(rules, shifts, work, orders, one.required.spans, release)
+  claim is_owed_rest(rules, shifts, work, other_orders, other.required.spans, release)
+
+  prove every worked: Minute {
+    if worked < release
+        and covers_all(work, worked, release)
+        and is_tired_off_shift(rules, shifts, work, worked) {
+      is_owed_rest(rules, shifts, work, other_orders, other.required.spans, release)
+    }
+  } by {
+    tired_work_lingers(rules, shifts, work, worked, release, minute)
+  }
+}
+
+proof fn is_protected_anyway(
+  rules: Rules,
+  shifts: [Span],
+  work: [Span],
+  orders: [Span],
+  one: Recovery,
+  other_orders: [Span],
+  other: Recovery,
+  minute: Minute,
+) {
+  require one.follows(rules, shifts, work, orders), other.follows(rules, shifts, work, other_orders)
+  require agree_before(rules, shifts, work, one, other, minute)
+  require not is_tired_off_shift(rules, shifts, work, minute)
+  claim if one.required.holds(minute) { other.required.holds(minute) }
+  claim if one.unrested.holds(minute) { other.unrested.holds(minute) }
+
+  prove every release in minute - rules.minutes + 1..=minute {
+    if is_owed_rest(rules, shifts, work, orders, one.required.spans, release) {
+      is_owed_rest(rules, shifts, work, other_orders, other.required.spans, release)
+    }
+  } by {
+    rest_is_owed_anyway(rules, shifts, work, orders, one, other_orders, other, release, minute)
+  }
+
+  prove if one.required.holds(minute) { other.required.holds(minute) }
+
+  if covers(work, minute - 1) and is_tired_off_shift(rules, shifts, work, minute - 1) {
+    stays_tired(rules, shifts, work, minute)
+  }
+}
+
+proof fn differ_only_while_tired(
+  rules: Rules,
+  shifts: [Span],
+  work: [Span],
+  orders: [Span],
+  judged: Recovery,
+  unjudged: Recovery,
+  time: Int,
+) {
+  require judged.follows(rules, shifts, work, orders), unjudged.follows(rules, shifts, work, [])
+  require time <= Int.max_value() + 1
+  claim agree_before(rules, shifts, work, judged, unjudged, time)
+  decreases time - Int.min_value()
+
+  if time > Int.min_value() {
+    differ_only_while_tired(rules, shifts, work, orders, judged, unjudged, time - 1)
+    if not is_tired_off_shift(rules, shifts, work, time - 1) {
+      is_protected_anyway(rules, shifts, work, orders, judged, [], unjudged, time - 1)
+      is_protected_anyway(rules, shifts, work, [], unjudged, orders, judged, time - 1)
+    }
+  }
+}
+
+pub proof fn orders_change_no_shift(
+  rules: Rules,
+  shifts: [Span],
+  work: [Span],
+  orders: [Span],
+  judged: Recovery,
+  judged_mornings: [Morning],
+  unjudged: Recovery,
+  unjudged_mornings: [Morning],
+) {
+  require is_judged_rightly(rules, shifts, work, orders, judged, judged_mornings)
+  require is_judged_rightly(rules, shifts, work, [], unjudged, unjudged_mornings)
+  claim protect_same_shifts(shifts, judged, unjudged)
+  claim give_same_verdicts(judged_mornings, unjudged_mornings)
+
+  differ_only_while_tired(rules, shifts, work, orders, judged, unjudged, Int.max_value() + 1)
+
+  // A nurse isn't tired at a return time, so neither can protect them past the other's.
+  prove every back: Minute {
+    if judged.completes_rest(rules, work, back) or unjudged.completes_rest(rules, work, back) {
+      judged.protects(back) == unjudged.protects(back)
+    }
+  } by {
+    prove covers_none(work, back - rules.minutes, back - rules.minutes + rules.minutes)
+    prove not is_tired_off_shift(rules, shifts, work, back)
+  }
+
+  prove protect_same_shifts(shifts, judged, unjudged)
+}
