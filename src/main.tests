@@ -1018,6 +1018,20 @@ test "rest is judged before an order that begins a day, and before no other" wit
     """)
 }
 
+test "one nurse can't open a clinic that needs two, however her name is typed" with scenarios {
+  again = each("Mary  Ann O’Neil", "Mary Ann O‘Neil", "Mary\u{A0}Ann O'Neil")
+  clinic = span("08 08:30", "08 17:00", `, "needs": 2, "opens_with": 2`)
+  nurses = [on_days("Mary Ann O'Neil", []), on_days(again, [])]
+  expect_refusal(roster_text([clinic], nurses), "two nurses are named {again}")
+}
+
+test "--spare finds a name with either apostrophe, and it's printed as given" with scenarios {
+  with_tool(() => {
+    done = run_command("{at_seven} --spare \"O'Neil\"", input: morning.replace("Marc", "O’Neil"))
+    expect done == CommandResult { stdout: text_of(morning_plan).replace("Marc", "O’Neil") }
+  })
+}
+
 // Changes one byte of the example, or truncates it there.
 test "damaged input is reported on or refused, without a panic" (position: u16, new_byte: u8?) {
   var input = copy example
