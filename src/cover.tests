@@ -1,3 +1,4 @@
+import random
 import ./roster { Agreement, CallTerms }
 import ./samples { at, between, called_out, off_duty, tired, usual_agreement }
 
@@ -51,6 +52,67 @@ test "a roster that assess refuses is refused, as is a cost that's too large to 
     from: 0,
     aim: :full,
   }) fails Problem.cost_too_large
+}
+
+// No two of these are the same nurse. The last three only look like one of the others.
+const plain_names: List<Text> = [
+  "o'neil",
+  "oneil",
+  "o neil",
+  "o' neil",
+  "o''neil",
+  "zoë d'arc o'neil",
+  "o`neil",
+  "o\u{2BC}neil",
+  "o\u{200B}neil",
+]
+
+fn any_of(edit rng: random.Rng, characters: Str) -> Text {
+  choices = characters.char_list()
+  "{choices[rng.below(choices.size)]}"
+}
+
+fn whitespace(edit rng: random.Rng, fewest: Size) -> Text {
+  List
+    .filled_by(
+      fewest + rng.below(3),
+      _ => any_of(edit rng, " \t\r\n\u{85}\u{A0}\u{2003}\u{202F}\u{3000}"),
+    )
+    .join("")
+}
+
+// One of the ways in which someone might type this name.
+fn typed(edit rng: random.Rng, name: Str) -> Text {
+  var text = whitespace(edit rng, 0)
+  for character in name.chars {
+    text += match character {
+      ' ' => whitespace(edit rng, 1)
+      '\'' => any_of(edit rng, "'‘’")
+      'ë' if rng.below(2) == 0 => "E\u{308}"
+      else => any_of(edit rng, "{character}" + "{character}".upper_ascii())
+    }
+  }
+
+  text + whitespace(edit rng, 0)
+}
+
+test "a name is refused as repeated, and found to be spared, just when it's the same name" {
+  first = each(plain_names)
+  second = each(plain_names)
+  var rng = random.new(1)
+  for _ in 0..30 {
+    listed = tired(typed(edit rng, first))
+    again = typed(edit rng, second)
+    both = one_day([listed, tired(again)])
+    sparing = Request { from: 0, spared: [again] }
+    if first == second {
+      expect callouts.assess(both) fails Problem.repeated_name(again)
+      expect plan(one_day([listed]), sparing).orders.is_empty()
+    } else {
+      expect callouts.assess(both).nurses.map(nurse => nurse.name) == [listed.name, again]
+      expect plan(one_day([listed]), sparing) fails orders.UnknownNurse { name: again }
+    }
+  }
 }
 
 // What the two checks make of ordering the first nurse in for this span.
