@@ -96,7 +96,6 @@ A plan for cover
 
 What's refused
 - A higher rate that's below 1 or below either call rate.
-- Two nurses with the same name, ignoring case, spaces at either end and how an accent was typed.
 - A gap between a nurse's shifts that's shorter than the required rest, unless `break_minutes` is
   given. A `break_minutes` of `null` counts as left out.
 - A `break_minutes` that isn't less than `rest.minutes`.

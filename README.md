@@ -64,6 +64,11 @@ It only counts if the callout starts a minimum. One that takes the nurse from wo
 another callout's minimum, or during or straight after another callout, still starts none, and
 lengthens none. Callouts that begin in the same minute share the longest of their minimums.
 
+**No two nurses can have the same name.** Names match whatever their case, whitespace at either end, or
+how an accent was typed. Curly apostrophes (‘ and ’) match the straight one, and any run of whitespace
+inside a name matches one space. **Other look-alikes count as different nurses,** such as `O'Neil` and
+`O´Neil`. Names are printed as the roster gives them.
+
 **A short gap needs `break_minutes`.** A gap between a nurse's shifts that's shorter than
 `agreement.rest.minutes` could be lunch or a short night. So a roster that has one is refused, with or
 without calls, unless it gives `break_minutes`. Write 60 for an hour's lunch, or 0 if every gap is a
@@ -105,7 +110,7 @@ is short, but never closed. To follow the plan, add its orders to `ordered_in`.
 |-|-|
 | `--cover TIME` | Plans every clinic minute from then on. The time is written as in the roster |
 | `--full` | Aims for each span's `needs`, and not just its `opens_with` |
-| `--spare NAME` | Keeps a nurse out of the plan. It may be repeated |
+| `--spare NAME` | Keeps a nurse out of the plan. Names match as in the roster. It may be repeated |
 
 A bad time, an unknown name, or `--full` or `--spare` without `--cover` exits with 2.
 
@@ -231,7 +236,7 @@ gives. These are only tested:
 - That `assess` and `cover.plan` don't crash. Arithmetic and indexes that aren't proved safe are
   checked at run time, so a slip there would stop the program, and not give a wrong amount.
 - That the calendar's limits, which the proofs take from the code, are the years 1 and 9998.
-- Which spellings count as the same name. The proofs take that from `unicode.name_key`.
+- Which spellings count as the same name. The proofs take that from `roster.name_key`.
 - That a shortage is listed as one stretch when one nurse takes over from another.
 
 The whole library is also compared with a minute-by-minute model on 3,000 rosters, with varied wages,

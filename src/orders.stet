@@ -1,9 +1,8 @@
 // Decides whom to order in, going through the clinic's hours in order of time.
-import unicode { name_key }
 import ./clinic { Headcount, Session }
 import ./diary { Diary }
 import ./pay
-import ./roster { Roster }
+import ./roster { Roster, name_key }
 import ./timeline { Minute, Minutes, Span }
 
 // Enough nurses to open the clinic, or all that it needs.

@@ -1,6 +1,6 @@
 // What the nurse in charge supplies, and the checks that it has to pass.
 import json { Json }
-import unicode { name_key }
+import unicode
 import ./clinic
 import ./pay
 import ./rest
@@ -32,6 +32,12 @@ pub data Nurse {
 }
 
 pub fn Nurse.callout_spans(self) -> List<Span> { @callouts.map(callout => callout.span) }
+
+// Names with the same key are one nurse's. It ignores case, how an accent or an apostrophe was
+// typed, whitespace at either end, and what kind or how much of it is between two words.
+pub fn name_key(name: Str) -> Text {
+  unicode.words(unicode.name_key(name)).join(" ").replace("‘", "'").replace("’", "'")
+}
 
 pub data Roster { agreement: Agreement, nurses: List<Nurse>, clinic: List<clinic.Session> = [] }
 
