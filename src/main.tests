@@ -1032,6 +1032,52 @@ test "--spare finds a name with either apostrophe, and it's printed as given" wi
   })
 }
 
+const huge = 100_000_000_000_000_000
+
+test "a plan for a huge head count orders in all whom it can" with scenarios {
+  nurses = [on_days("Ann", [span("08 02:00", "08 03:00")]), off_shift("O’Neil", 60, all_day())]
+  roster = roster_text([session("08 08:30", "08 17:00", needs: huge)], nurses)
+  expect_plan("{at_seven} --full --spare \"O'Neil\"", roster, """
+    Cover from 2027-01-08 07:00
+      order in Ann 2027-01-08 08:30 to 17:00, longest rest 5h30
+      closed 2h30 before, 0h00 after
+      short 6h00 before, 8h30 after
+      extra cost 510.00
+
+    Clinic 2027-01-08 08:30 to 17:00: opens on time
+      short 2027-01-08 08:30 to 17:00, with 1 of 100,000,000,000,000,000 nurses
+
+    Ann
+      Minimum for callout 2027-01-08 02:00 to 06:00
+        callout 2027-01-08 02:00 to 03:00
+      Shift 2027-01-08 08:30, longest rest 5h30: protected until 2027-01-09 01:00
+      Worked before rest was complete 2027-01-08 08:30 to 17:00
+      Callout pay  4h00  x 1.50   360.00
+      Higher rate  8h30  x 2.00  1020.00
+      Total                      1380.00
+
+    O’Neil
+      Total      0.00
+    """)
+}
+
+test "a plan orders in nobody if it takes a huge head count to open" with scenarios {
+  clinic = span("08 08:30", "08 17:00", ", \"needs\": {huge}, \"opens_with\": {huge}")
+  expect_plan(at_seven, roster_text([clinic], [off_shift("Ann", 60, all_day())]), """
+    Cover from 2027-01-08 07:00
+      no orders
+      closed 8h30 before, 8h30 after
+      short 0h00 before, 0h00 after
+      extra cost 0.00
+
+    Clinic 2027-01-08 08:30 to 17:00: can't open
+      closed 2027-01-08 08:30 to 17:00, with 0 of 100,000,000,000,000,000 nurses
+
+    Ann
+      Total      0.00
+    """)
+}
+
 // Changes one byte of the example, or truncates it there.
 test "damaged input is reported on or refused, without a panic" (position: u16, new_byte: u8?) {
   var input = copy example
