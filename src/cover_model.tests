@@ -183,6 +183,20 @@ test "the plan agrees with the model" {
 // This one gives `stet test --for` new rosters to try.
 test "the plan agrees with the model on any seed" (seed: u32) { expect_agreement_on(seed) }
 
+test "a plan agrees with the model however many nurses are missing" {
+  for seed in 0..300 {
+    (usual, request) = draw_case(u32(seed))
+    too_many = Int.max_value() >> (seed % 60)
+    var roster = copy usual
+    for edit session in roster.clinic {
+      session.needs = too_many
+      if session.opens_with > usual.nurses.size { session.opens_with = too_many }
+    }
+
+    expect cover.plan(roster, request) == expected_plan(roster, request)
+  }
+}
+
 fn expect_same_rest_and_staffing(found: Outcome, usual: Outcome) {
   expect found.clinic == usual.clinic
   for place, nurse in found.nurses {
