@@ -117,7 +117,7 @@ spec fn is_preferred(one: Candidate, other: Candidate) -> Bool {
 
 // Takes as many as are `missing`, or all if there are too few, but nobody if the clinic would still
 // be closed.
-fn choose(candidates: [Candidate], missing: Size, missing_to_open: Int) -> List<Candidate> {
+fn choose(candidates: [Candidate], missing: Headcount, missing_to_open: Int) -> List<Candidate> {
   claim result.size
     == if candidates.size < missing_to_open { 0 } else { min(missing, candidates.size) }
   claim every chosen in result { candidates.has(chosen) }
