@@ -24,6 +24,38 @@ test "a time has to name one whole minute" {
   expect read(iqaluit(), "2027-01-08 08:30:00") == read(iqaluit(), "2027-01-08 13:30Z")
 }
 
+test "in every way of writing a time, the seconds have to be zero" {
+  (minute, separator) = each(
+    ("2027-01-08 02:00", ":"),
+    ("2027-12-31T23:59", ":"),
+    ("2027-03-14t01:59", ":"),
+    ("2060-060 06:06", ":"),
+    ("2027-W01-5 02:00", ":"),
+    ("20270108T0216", ""),
+  )
+
+  // A time is only read if it has a colon.
+  offset = if separator.is_empty() {
+    "-05:00"
+  } else {
+    each("", "Z", "-05", " -0500", "-05:00[GMT-05:00]")
+  }
+
+  whole = read(iqaluit(), "{minute}{offset}")
+  zeros: List<Text> = ["", ".0", ".000", ",000000000"]
+  slivers: List<Text> = [".5", ".001", ",0001", ".000000001"]
+  for second in 0..=60 {
+    for fraction in zeros + slivers {
+      text = "{minute}{separator}{second.zero_pad(2)}{fraction}{offset}"
+      if second == 0 and zeros.has(fraction) {
+        expect read(iqaluit(), text) == whole
+      } else {
+        expect read(iqaluit(), text) fails BadTime.has_seconds
+      }
+    }
+  }
+}
+
 test "a time that's shown reads back" (minute: u32) {
   within_a_century = Int(minute) % 52_000_000
   expect read(iqaluit(), show(iqaluit(), within_a_century)) == within_a_century
