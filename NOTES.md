@@ -108,6 +108,7 @@ What's refused
   callout starts no minimum.
 - Pay that's too large to work out, which takes a wage over 1,000,000 an hour or a rate over 100.
   A plan is also refused if its extra cost is too large to add up.
-- A time that isn't a whole minute, one that the clocks skip, and one that they repeat unless it has
-  an offset, as in `2026-11-01 01:30-04:00`.
+- A time with any seconds other than zero, even `02:00:60` or a nanosecond. `02:00:00.000` is accepted.
+- A time that the clocks skip, and one that they repeat unless it has an offset, as in
+  `2026-11-01 01:30-04:00`.
 - An offset that isn't the station's at that time. A time that ends in `Z` is accepted, as UTC.

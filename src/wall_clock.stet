@@ -3,6 +3,8 @@ import zone { Zone }
 import ./timeline { Minute, Span }
 
 const with_offset = "%H:%M%:z"
+const after_date = ascii_set("Tt ")
+const in_time_of_day = ascii_set("0123456789:.,")
 
 pub type BadTime =
   | unreadable
@@ -29,6 +31,7 @@ pub fn read(station: Zone, text: Str) -> Minute {
   // The parser would take a date alone for midnight.
   if not text.has(':') { fail BadTime.unreadable }
   parsed = zone.parse_iso8601(text) else fail BadTime.unreadable
+  if has_seconds(text) { fail BadTime.has_seconds }
   moment = match parsed.moment_in(station) {
     :unique(moment) => moment
     :ambiguous(first, second) =>
@@ -42,8 +45,17 @@ pub fn read(station: Zone, text: Str) -> Minute {
     fail BadTime.wrong_offset
   }
 
+  // Long ago, some zones weren't a whole number of minutes from UTC.
   if moment.round_down(1m) != moment { fail BadTime.has_seconds }
   moment.seconds() / 60
+}
+
+// Whether a time that parses has anything but zeros after the four digits of its hour and minute.
+// This has to go by the text, since the parser takes second 60 for the next minute.
+fn has_seconds(text: Str) -> Bool {
+  clock = text.split_in(after_date).get(1) else return false
+  digits = clock.bytes[..clock.skip(0, in_time_of_day)].filter(byte => byte.is_digit())
+  digits.size > 4 and digits[4..].any(digit => digit != '0')
 }
 
 pub fn show(station: Zone, minute: Minute) -> Text {
