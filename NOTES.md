@@ -2,13 +2,7 @@
 
 ## Open questions about the spec
 
-1. Should a callout with its own minimum earn more when it begins inside another callout's? Rule 1
-   says that it starts none, so its own is ignored, and doesn't lengthen the first. A six-hour
-   medevac that begins 50 minutes into a one-hour minimum is paid as worked once that hour is up.
-2. Should it start its own when it begins during or straight after another callout, with no minimum
-   running? The nurse was never released, so it starts none, like any other callout.
-3. Which minimum applies when callouts begin in the same minute? Rule 13 means that it can't be the
-   first listed, so it's the longest.
+None.
 
 ## Rules that must always hold
 
@@ -40,6 +34,10 @@ Calls
 - A minimum runs from the start of the call that opened it. Later calls don't extend it, and any
   minutes that they run past it are paid as worked.
 - A callout just as a minimum ends starts another, unless it follows straight on from a callout.
+- A callout's own minimum is ignored when it begins inside another callout's minimum, and doesn't
+  lengthen that one.
+- A callout that begins during or straight after another starts no minimum, even if it has its own
+  and none is running.
 - Callouts that begin in the same minute share the longest of their minimums, counting the
   agreement's for one that gives none. They're listed with the longest minimum first.
 - A callout inside a phone call's minimum starts its own. The minutes that they share are paid once.
