@@ -139,6 +139,40 @@ expect_report(
     mornings + [[f"Nurse {n}", *longer_nights] for n in range(NURSES)],
 )
 
+# Each day begins with an order, whose window takes in all the earlier nights, and none has a whole
+# rest. Each order ends with a callout from the clinic.
+long_window = {"minutes": 480, "window_minutes": NIGHTS * 24 * 60}
+sleepless = {
+    "hourly_wage": 60,
+    "shifts": [{"from": "2026-12-31 15:00", "to": "2026-12-31 23:00"}],
+    "callouts": daily("01:00", "02:00") + daily("17:00", "18:00"),
+    "ordered_in": daily("08:30", "17:00"),
+}
+tired_days = [
+    *each_day(
+        "  Minimum for callout {} 01:00 to 05:00",
+        "    callout {} 01:00 to 02:00",
+        "  No minimum",
+        "    callout {} 17:00 to 18:00",
+    ),
+    "  Shift 2026-12-31 15:00, longest rest 87600h00: rested",
+    *each_day(
+        "  Worked before rest was complete {} 01:00 to 02:00",
+        "  Worked before rest was complete {} 08:30 to 18:00",
+    )[1:],
+    "  Callout pay  10951h00  x 1.50   985590.00",
+    "  Higher rate  38324h00  x 2.00  4598880.00",
+    "  Total                          5584470.00",
+]
+expect_report(
+    run(
+        agreement=dict(roster["agreement"], rest=long_window),
+        clinic=[],
+        nurses=[dict(sleepless, name=f"Nurse {n}") for n in range(NURSES)],
+    ),
+    [[f"Nurse {n}", *tired_days] for n in range(NURSES)],
+)
+
 # A mistake on the last day is still found.
 late = {"from": f"{days[-1]} 11:59", "to": f"{days[-1]} 13:00", "needs": 1, "opens_with": 1}
 expect_refusal(run(clinic=roster["clinic"] + [late]), f"clinic[0] and clinic[{NIGHTS}] overlap")
