@@ -2,7 +2,10 @@
 
 ## Open questions about the spec
 
-None.
+1. Should an extra order be able to lower a nurse's pay? On a day off, Ann is called out from 06:00 to
+   07:00 and ordered in from 13:00 to 17:00, which gets the higher rate. If a plan also orders her in
+   from 08:30 to 09:00, her day begins then, rested, and the later order isn't judged. At 60.00 an
+   hour on the examples' agreement, her total falls from 840.00 to 720.00.
 
 ## Rules that must always hold
 
