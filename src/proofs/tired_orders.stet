@@ -38,14 +38,6 @@ proof fn tired_work_lingers(
 
   if worked < minute {
     tired_work_lingers(rules, shifts, work, worked, release, minute - 1)
-    if is_tired_off_shift(rules, shifts, work, minute - 1) {
-      spec last_worked = min(minute, release) - 1
-      prove covers(work, last_worked)
-      stays_tired(rules, shifts, work, minute)
-      prove if starts_tired(rules, shifts, work, minute) {
-        is_too_late(rules, shifts, work, last_worked)
-      }
-    }
   }
 }
 
@@ -117,8 +109,6 @@ proof fn is_protected_anyway(
     rest_is_owed_anyway(rules, shifts, work, orders, one, other_orders, other, release, minute)
   }
 
-  prove if one.required.holds(minute) { other.required.holds(minute) }
-
   if covers(work, minute - 1) and is_tired_off_shift(rules, shifts, work, minute - 1) {
     stays_tired(rules, shifts, work, minute)
   }
@@ -170,9 +160,6 @@ pub proof fn orders_change_no_shift(
       judged.protects(back) == unjudged.protects(back)
     }
   } by {
-    prove covers_none(work, back - rules.minutes, back - rules.minutes + rules.minutes)
     prove not is_tired_off_shift(rules, shifts, work, back)
   }
-
-  prove protect_same_shifts(shifts, judged, unjudged)
 }
