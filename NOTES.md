@@ -1,12 +1,5 @@
 # Notes
 
-## Open questions about the spec
-
-1. Should an extra order be able to lower a nurse's pay? On a day off, Ann is called out from 06:00 to
-   07:00 and ordered in from 13:00 to 17:00, which gets the higher rate. If a plan also orders her in
-   from 08:30 to 09:00, her day begins then, rested, and the later order isn't judged. At 60.00 an
-   hour on the examples' agreement, her total falls from 840.00 to 720.00.
-
 ## Rules that must always hold
 
 1. A second callout inside an already paid minimum never starts another minimum.
@@ -24,34 +17,32 @@
 11. The report under a plan is just what entering its orders as `ordered_in` would give.
 12. A callout's own minimum changes nobody's rest or return time, nor the clinic's staffing, nor whom
     a plan orders in.
-13. The order in which callouts are listed changes nobody's pay.
-14. A nurse who is called away from ordered work gets no minimum for it, unless their shift ends
-    just as the order does.
+13. Listing the same callouts in another sequence changes nobody's pay.
+14. A call that takes a nurse from ordered work starts no minimum. That includes a callout or phone
+    advice that begins just as the order ends, whether or not the nurse comes back, unless their
+    shift ends in that minute too. It doesn't include a callout that begins later, even if phone
+    advice fills the gap.
 15. A nurse whose day begins with an order, after too little rest, gets the higher rate until
     released.
-16. Rules 14 and 15 change nobody's return time, nor the clinic's staffing, nor whom a plan orders in.
+16. Nobody's return time, nor the clinic's staffing, nor whom a plan orders in, depends on whether a
+    call from ordered work starts a minimum, or on whether rest is judged before an order.
 
 ## Other rules
 
 Calls
 - A minimum runs from the start of the call that opened it. Later calls don't extend it, and any
   minutes that they run past it are paid as worked.
-- A callout just as a minimum ends starts another, unless it follows straight on from a callout.
-- A callout's own minimum is ignored when it begins inside another callout's minimum, and doesn't
-  lengthen that one.
-- A callout that begins during or straight after another starts no minimum, even if it has its own
-  and none is running.
+- A callout that begins inside another callout's minimum, or during or straight after another
+  callout, starts no minimum and lengthens none, even if it has its own. Otherwise, one that begins
+  just as a minimum ends starts another.
 - Callouts that begin in the same minute share the longest of their minimums, counting the
   agreement's for one that gives none. They're listed with the longest minimum first.
 - A callout inside a phone call's minimum starts its own. The minutes that they share are paid once.
 - Phone advice that begins in a callout's minimum, or during or straight after a callout, starts no
   minimum.
 - A call that begins while the nurse is at work starts no minimum, and only earns the call rate
-  outside the shift. One that wakes a nurse in hours lost to rest does start a minimum, and is paid
-  for as long as it lasts.
-- A callout or phone advice that begins just as an order ends starts no minimum, whether or not the
-  nurse comes back. If they go off shift in that minute, it starts one like any call as a shift ends.
-  So does a callout that begins later, even if phone advice fills the gap.
+  outside the shift. One that begins as the shift ends does start a minimum. So does one that wakes a
+  nurse in hours lost to rest, and it's paid for as long as it lasts.
 - Time `ordered_in` has no minimum. Outside a shift, it's paid at the callout rate or the higher rate.
 - Spans may overlap and come in any order. A minute that could earn both call rates gets the better,
   and counts as callout time if they're equal.
@@ -65,14 +56,13 @@ Rest
 - A nurse who had their rest before an early callout isn't delayed by it.
 - Rest becomes required when a nurse who hasn't had it is released too late to have it before the
   shift.
-- If an unrested nurse's call runs into the shift, the higher rate begins with the shift.
 - The return time that's reported is the end of the last rest, after any interruptions.
-- If a call runs into an order that begins a tired day, the higher rate begins with the order.
 - Orders that touch or overlap are one order, so only the first can begin a day.
 
 Pay
 - The higher rate covers any work, calls included, but only once rest is required or a tired day has
-  begun. A call before that point earns the call rate.
+  begun. A call before that point earns the call rate. If it runs on into the shift or order that
+  begins a tired day, the higher rate begins with that shift or order.
 - A minimum is paid in full, on top of wages or rest pay. So is phone advice in hours lost to rest,
   when `phone_is_work` is false.
 - The higher rate replaces the wage during a shift, and the call rate outside one.
@@ -82,7 +72,7 @@ Pay
 
 The clinic
 - A nurse on a callout doesn't staff the clinic, but one giving phone advice does.
-- It opens at the first minute with enough nurses, and may close again later.
+- The clinic may close again after it has opened.
 
 A plan for cover
 - Whether a nurse is needed in a minute is judged with the plan's earlier orders in place.
@@ -92,15 +82,11 @@ A plan for cover
 - A new order that touches one in the roster is listed with just its new minutes.
 - A spared nurse still works their shifts, and any orders that the roster gives them.
 - A nurse who is `available` can be ordered in during required rest, as one who is scheduled can.
-- `available` may overlap a shift, where it adds nothing.
+  Where `available` overlaps a shift, it adds nothing.
 - A closed minute isn't also counted as short.
 
 What's refused
 - A higher rate that's below 1 or below either call rate.
-- A gap between a nurse's shifts that's shorter than the required rest, unless `break_minutes` is
-  given. A `break_minutes` of `null` counts as left out.
-- A `break_minutes` that isn't less than `rest.minutes`.
-- Clinic spans that share a minute.
 - A field that isn't known, or a span that doesn't end after it begins.
 - Times that go outside the years 1 to 9998, with a nurse's rest window and minimums on either side.
   That includes `available`, so that any order can be entered. A `--cover` time outside those years

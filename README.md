@@ -40,15 +40,17 @@ they're released, and their rest then starts again. So for one who stays all day
 `available` is time off shift when they can be ordered in. By itself it earns nothing, and changes no
 report.
 
-**A call that begins just as an order ends starts no minimum,** since the nurse was never released.
-The exception is when their shift ends in that same minute.
-
 **An order can begin a day,** if it begins off shift, with none of that nurse's shifts or orders in the
 `rest.minutes` before it. Their rest is measured as it is before a shift. If it's too little, they get
 the higher rate from the order's start until they're released, and a whole rest is then required.
 Calls before the order earn no higher rate because of it. The report shows
 `Worked before rest was complete`, and no `Shift` line. **An order that comes sooner after a shift or
 another order isn't judged this way,** however little the nurse has slept.
+
+An extra order can lower a nurse's pay, since rest is judged when their day begins. On a day off, Ann
+is called out from 06:00 to 07:00 and ordered in from 13:00 to 17:00, which gets the higher rate. If
+she's also ordered in from 08:30 to 09:00, her day begins then, rested, and her total falls from
+840.00 to 720.00.
 
 **A callout can have its own minimum,** such as six hours for a medevac:
 
@@ -60,9 +62,7 @@ That takes the place of the agreement's, and may be longer or shorter. It's a wh
 the report says `No minimum`. Left out or `null`, it's the agreement's. Only a callout can have one,
 and it never changes rest, staffing or whom a plan orders in.
 
-It only counts if the callout starts a minimum. One that takes the nurse from work, or begins inside
-another callout's minimum, or during or straight after another callout, still starts none, and
-lengthens none. Callouts that begin in the same minute share the longest of their minimums.
+It only counts if the callout starts a minimum, and [NOTES.md](NOTES.md) says which callouts do.
 
 **No two nurses can have the same name.** Names match whatever their case, whitespace at either end, or
 how an accent was typed. Curly apostrophes (‘ and ’) match the straight one, and any run of whitespace
@@ -72,7 +72,7 @@ inside a name matches one space. **Other look-alikes count as different nurses,*
 **A short gap needs `break_minutes`.** A gap between a nurse's shifts that's shorter than
 `agreement.rest.minutes` could be lunch or a short night. So a roster that has one is refused, with or
 without calls, unless it gives `break_minutes`. Write 60 for an hour's lunch, or 0 if every gap is a
-night. Shifts that touch or overlap leave no gap.
+night. `null` counts as left out. Shifts that touch or overlap leave no gap.
 
 **Clinic spans can't overlap,** since one nurse would be counted in both. They may touch, and be in
 any order. Write busier hours as a span of their own. This is a day from 08:30 to 17:00, with a
