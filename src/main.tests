@@ -1,5 +1,6 @@
 // These tests run the real main on a simulated machine.
 import server/scenarios { CommandResult, run_command, start_command }
+import ./roster_json { agreement, all_day, nurse, own_minimum, roster_text, session, span }
 
 const example: [u8] = embed "../examples/night.json"
 const example_report: [u8] = embed "../examples/night.txt"
@@ -16,6 +17,40 @@ fn with_tool(scene: fn()) {
 
 fn run_edited(before: Str, after: Str) -> CommandResult {
   run_command("", input: text_of(example).replace(before, after))
+}
+
+const at_seven = `--cover "2027-01-08 07:00"`
+const huge = 100_000_000_000_000_000
+
+fn expect_output(arguments: Str, roster: Str, expected: Str) {
+  with_tool(() => {
+    expect run_command(arguments, input: roster) == CommandResult { stdout: "{expected}\n" }
+  })
+}
+
+fn expect_refusal(roster: Str, reason: Str) {
+  with_tool(() => {
+    expect run_command("", input: roster)
+      == CommandResult { exit_code: 1, stderr: "callouts: {reason}\n" }
+  })
+}
+
+fn call_at_lunch(terms: Str) -> Text {
+  shifts = [span("08 08:30", "08 12:00"), span("08 13:00", "08 17:00")]
+  roster_text(
+    [session("08 08:30", "08 12:00"), session("08 13:00", "08 17:00")],
+    [nurse("Ann", shifts: shifts, phone: [span("08 12:20", "08 12:25")])],
+    terms,
+  )
+}
+
+fn siasi() -> Text {
+  callouts = [span("07 23:30", "08 00:15"), span("08 02:00", "08 03:00")]
+  nurse("Siasi", callouts: callouts, phone: [span("07 22:10", "07 22:20")])
+}
+
+fn with_own_minimum(minimum: Str) -> Text {
+  roster_text([], [nurse("Siasi", callouts: [own_minimum("08 01:00", "08 02:00", minimum)])])
 }
 
 test "the example, from a file or from standard input" with scenarios {
@@ -53,6 +88,17 @@ test "the report shows a single minute, and every stretch of unrested work" with
     once = run_edited(`"hourly_wage": 60`, "\"hourly_wage\": 0.01, \"ordered_in\": [{one_minute}]")
     expect once.stdout.contains("  Higher rate  0h01  x 2.00  0.00\n")
   })
+}
+
+test "an empty list of spans is the same as one that's left out" with scenarios {
+  with_tool(() => {
+    expected = CommandResult { stdout: text_of(example_report) }
+    expect run_edited(`"Siasi",`, `"Siasi", "ordered_in": [], "available": [],`) == expected
+    expect run_edited(`"Marc",`, `"Marc", "phone": [],`) == expected
+  })
+
+  ann = `{ "name": "Ann", "hourly_wage": 60, "shifts": [], "callouts": [] }`
+  expect_output("", roster_text([], [ann]), "Ann\n  Total      0.00")
 }
 
 test "a name can't add a line to the report" with scenarios {
@@ -108,59 +154,15 @@ test "clinic hours that can't be shown as given are refused" with scenarios {
   })
 }
 
-// A roster at Iqaluit, on the example's agreement. `more_rest` goes at the end of its rest rules.
-fn roster_text(clinic: [Text], nurses: [Text], more_rest: Str = "") -> Text {
-  (terms, _) = text_of(example).replace("660", "660{more_rest}").cut_text(`"clinic"`)
-  "{terms} \"clinic\": [{clinic.join(", ")}], \"nurses\": [{nurses.join(", ")}] }"
-}
-
-// The times are in January 2027, and written as in "08 12:30".
-fn span(from: Str, to: Str, more: Str = "") -> Text {
-  "\{ \"from\": \"2027-01-{from}\", \"to\": \"2027-01-{to}\"{more} }"
-}
-
-fn session(from: Str, to: Str, needs: Int = 1) -> Text {
-  span(from, to, ", \"needs\": {needs}, \"opens_with\": 1")
-}
-
-fn nurse(name: Str, shifts: [Text], phone: [Text] = [], callouts: [Text] = []) -> Text {
-  """
-    \{ "name": "{name}", "hourly_wage": 60, "shifts": [{shifts.join(", ")}],
-      "phone": [{phone.join(", ")}], "callouts": [{callouts.join(", ")}] }
-    """
-}
-
-fn expect_report(roster: Str, expected: Str) {
-  with_tool(() => {
-    expect run_command("", input: roster) == CommandResult { stdout: "{expected}\n" }
-  })
-}
-
-fn expect_refusal(roster: Str, reason: Str) {
-  with_tool(() => {
-    expect run_command("", input: roster)
-      == CommandResult { exit_code: 1, stderr: "callouts: {reason}\n" }
-  })
-}
-
-fn call_at_lunch(more_rest: Str) -> Text {
-  shifts = [span("08 08:30", "08 12:00"), span("08 13:00", "08 17:00")]
-  roster_text(
-    [session("08 08:30", "08 12:00"), session("08 13:00", "08 17:00")],
-    [nurse("Ann", shifts, phone: [span("08 12:20", "08 12:25")])],
-    more_rest,
-  )
-}
-
 test "a split shift is refused without break_minutes" with scenarios {
   expect_refusal(
-    call_at_lunch(""),
+    call_at_lunch(agreement()),
     "Ann's gap between shifts, 2027-01-08 12:00 to 13:00, could be a break or a short night. Set agreement.rest.break_minutes to the longest break in a working day, or to 0 if there's none",
   )
 }
 
 test "with break_minutes, a call at lunch only earns its minimum" with scenarios {
-  expect_report(call_at_lunch(`, "break_minutes": 60`), """
+  expect_output("", call_at_lunch(agreement(break_minutes: 60)), """
     Clinic 2027-01-08 08:30 to 12:00: opens on time
       fully staffed
 
@@ -177,8 +179,9 @@ test "with break_minutes, a call at lunch only earns its minimum" with scenarios
 }
 
 test "with a break_minutes of 0, a short gap is a short night" with scenarios {
-  ann = nurse("Ann", [span("07 15:00", "07 23:00"), span("08 06:00", "08 14:00")])
-  expect_report(roster_text([session("08 06:00", "08 14:00")], [ann], `, "break_minutes": 0`), """
+  ann = nurse("Ann", shifts: [span("07 15:00", "07 23:00"), span("08 06:00", "08 14:00")])
+  roster = roster_text([session("08 06:00", "08 14:00")], [ann], agreement(break_minutes: 0))
+  expect_output("", roster, """
     Clinic 2027-01-08 06:00 to 14:00: opens on time
       fully staffed
 
@@ -195,10 +198,11 @@ test "spans that touch, and a gap of a whole rest, are accepted" with scenarios 
     span("07 16:00", "08 00:30"),
     span("08 08:30", "08 12:00"),
   ]
-  expect_report(
+  expect_output(
+    "",
     roster_text(
       [session("08 12:00", "08 17:00"), session("08 08:30", "08 12:00")],
-      [nurse("Ann", shifts)],
+      [nurse("Ann", shifts: shifts)],
     ),
     """
       Clinic 2027-01-08 12:00 to 17:00: opens on time
@@ -223,7 +227,7 @@ test "clinic spans that overlap are refused, with their places" with scenarios {
   ]
 
   expect_refusal(
-    roster_text(clinic, [nurse("Ann", [span("08 08:30", "08 17:00")])]),
+    roster_text(clinic, [nurse("Ann")]),
     "clinic[0] and clinic[2] overlap. Write the hours that they share as a span of their own, with all the nurses that it needs",
   )
 }
@@ -235,7 +239,7 @@ test "busier hours can be a span of their own, as in the README" with scenarios 
     session("08 11:00", "08 17:00"),
   ]
 
-  expect_report(roster_text(clinic, [nurse("Ann", [span("08 08:30", "08 17:00")])]), """
+  expect_output("", roster_text(clinic, [nurse("Ann")]), """
     Clinic 2027-01-08 08:30 to 09:00: opens on time
       fully staffed
 
@@ -254,12 +258,11 @@ test "busier hours can be a span of their own, as in the README" with scenarios 
 test "a night with three minimums lists them all" with scenarios {
   ann = nurse(
     "Ann",
-    [span("08 08:30", "08 17:00")],
-    phone: [span("07 18:00", "07 18:10")],
     callouts: [span("07 19:00", "07 19:30"), span("07 23:30", "08 00:15")],
+    phone: [span("07 18:00", "07 18:10")],
   )
 
-  expect_report(roster_text([session("08 08:30", "08 17:00")], [ann]), """
+  expect_output("", roster_text([session("08 08:30", "08 17:00")], [ann]), """
     Clinic 2027-01-08 08:30 to 17:00: opens on time
       fully staffed
 
@@ -278,10 +281,9 @@ test "a night with three minimums lists them all" with scenarios {
 }
 
 test "a day with three shortages lists them all" with scenarios {
-  day: List<Text> = [span("08 08:30", "08 17:00")]
-  ann = nurse("Ann", day, callouts: [span("08 01:00", "08 02:00")])
-  marc = nurse("Marc", day, callouts: [span("08 02:00", "08 03:00"), span("08 14:00", "08 15:00")])
-  expect_report(roster_text([session("08 08:30", "08 17:00", needs: 2)], [ann, marc]), """
+  ann = nurse("Ann", callouts: [span("08 01:00", "08 02:00")])
+  marc = nurse("Marc", callouts: [span("08 02:00", "08 03:00"), span("08 14:00", "08 15:00")])
+  expect_output("", roster_text([session("08 08:30", "08 17:00", needs: 2)], [ann, marc]), """
     Clinic 2027-01-08 08:30 to 17:00: opens late, at 2027-01-08 10:00
       closed 2027-01-08 08:30 to 10:00, with 0 of 2 nurses
       short 2027-01-08 10:00 to 11:00, with 1 of 2 nurses
@@ -310,8 +312,10 @@ test "a day with three shortages lists them all" with scenarios {
 }
 
 test "a 26-hour medevac is shown as 26 hours" with scenarios {
-  ann = nurse("Ann", [span("11 08:30", "11 17:00")], callouts: [span("09 10:00", "10 12:00")])
-  expect_report(roster_text([], [ann]), """
+  ann = nurse("Ann", shifts: [span("11 08:30", "11 17:00")], callouts: [
+    span("09 10:00", "10 12:00"),
+  ])
+  expect_output("", roster_text([], [ann]), """
     Ann
       Minimum for callout 2027-01-09 10:00 to 14:00
         callout 2027-01-09 10:00 to 2027-01-10 12:00
@@ -324,7 +328,7 @@ test "a 26-hour medevac is shown as 26 hours" with scenarios {
 test "being available changes no report, and its spans are checked like any others" with scenarios {
   with_available = text_of(example)
     .replace(`"ordered_in"`, "\"available\": [{span("07 18:00", "09 18:00")}], \"ordered_in\"")
-  expect_report(with_available, text_of(example_report).trim_end())
+  expect_output("", with_available, text_of(example_report).trim_end())
   expect_refusal(
     with_available.replace("09 18:00", "07 18:00"),
     "nurses[1].available[0]: must end after it begins",
@@ -336,20 +340,12 @@ test "being available changes no report, and its spans are checked like any othe
   )
 }
 
-const at_seven = `--cover "2027-01-08 07:00"`
-
-fn expect_plan(arguments: Str, roster: Str, expected: Str) {
-  with_tool(() => {
-    expect run_command(arguments, input: roster) == CommandResult { stdout: "{expected}\n" }
-  })
-}
-
 test "the morning in the README is covered by the better rested nurse" with scenarios {
-  expect_plan(at_seven, text_of(morning), text_of(morning_plan).trim_end())
+  expect_output(at_seven, text_of(morning), text_of(morning_plan).trim_end())
 }
 
 test "with --full, both nurses are kept all day" with scenarios {
-  expect_plan("{at_seven} --full", text_of(morning), """
+  expect_output("{at_seven} --full", text_of(morning), """
     Cover from 2027-01-08 07:00
       order in Marc 2027-01-08 08:30 to 17:00, longest rest 4h45
       order in Siasi 2027-01-08 08:30 to 17:00, longest rest 5h30
@@ -385,7 +381,7 @@ test "with --full, both nurses are kept all day" with scenarios {
 }
 
 test "a plan can begin partway through the morning, and spare a nurse" with scenarios {
-  expect_plan(`--cover "2027-01-08 09:05" --spare siasi`, text_of(morning), """
+  expect_output(`--cover "2027-01-08 09:05" --spare siasi`, text_of(morning), """
     Cover from 2027-01-08 09:05
       order in Marc 2027-01-08 09:05 to 11:00, longest rest 5h05
       closed 1h55 before, 0h00 after
@@ -424,7 +420,7 @@ test "a plan can begin partway through the morning, and spare a nurse" with scen
 }
 
 test "with everyone spared, there are no orders" with scenarios {
-  expect_plan("{at_seven} --spare Marc --spare Siasi", text_of(morning), """
+  expect_output("{at_seven} --spare Marc --spare Siasi", text_of(morning), """
     Cover from 2027-01-08 07:00
       no orders
       closed 2h30 before, 2h30 after
@@ -464,10 +460,9 @@ test "an order runs across clinic spans, and leads to more the next day" with sc
   clinic = [session("08 08:30", "08 10:00"), session("08 10:00", "08 12:00")]
     + later.map(((from, to)) => session(from, to))
   shifts = [span("08 08:30", "08 12:00")] + later.map(((from, to)) => span(from, to))
-  ann = nurse("Ann", shifts, callouts: [span("08 02:00", "08 03:00")])
-  roster =
-    roster_text(clinic, [ann], `, "break_minutes": 60`).replace("660", "900").replace("480", "660")
-  expect_plan(at_seven, roster, """
+  ann = nurse("Ann", shifts: shifts, callouts: [span("08 02:00", "08 03:00")])
+  terms = agreement(rest_minutes: 660, window_minutes: 900, break_minutes: 60)
+  expect_output(at_seven, roster_text(clinic, [ann], terms), """
     Cover from 2027-01-08 07:00
       order in Ann 2027-01-08 08:30 to 12:00, longest rest 8h30
       order in Ann 2027-01-08 13:00 to 22:30, longest rest 5h30
@@ -502,26 +497,15 @@ test "an order runs across clinic spans, and leads to more the next day" with sc
     """)
 }
 
-fn siasi() -> Text {
-  nurse("Siasi", [span("08 08:30", "08 17:00")], phone: [span("07 22:10", "07 22:20")], callouts: [
-    span("07 23:30", "08 00:15"),
-    span("08 02:00", "08 03:00"),
-  ])
-}
-
-fn off_shift(name: Str, wage: Int, available: Str) -> Text {
-  "\{ \"name\": \"{name}\", \"hourly_wage\": {wage}, \"shifts\": [], \"available\": [{available}] }"
-}
-
 test "rested nurses who are available come first, and the cheaper before the other" with scenarios {
   nurses: List<Text> = [
     siasi(),
-    off_shift("Lise", 62, span("08 08:00", "08 18:00")),
-    off_shift("Tom", 50, span("08 08:00", "08 10:00")),
-    `{ "name": "Bo", "hourly_wage": 40, "shifts": [] }`,
+    nurse("Lise", wage: "62", shifts: [], available: [span("08 08:00", "08 18:00")]),
+    nurse("Tom", wage: "50", shifts: [], available: [span("08 08:00", "08 10:00")]),
+    nurse("Bo", wage: "40", shifts: []),
   ]
 
-  expect_plan(at_seven, roster_text([session("08 08:30", "08 17:00")], nurses), """
+  expect_output(at_seven, roster_text([session("08 08:30", "08 17:00")], nurses), """
     Cover from 2027-01-08 07:00
       order in Tom 2027-01-08 08:30 to 10:00, longest rest 11h00
       order in Lise 2027-01-08 10:00 to 11:00, longest rest 11h00
@@ -559,9 +543,9 @@ test "rested nurses who are available come first, and the cheaper before the oth
 }
 
 test "nobody is ordered in until there are enough to open" with scenarios {
-  clinic = span("08 08:30", "08 17:00", `, "needs": 2, "opens_with": 2`)
-  marc = nurse("Marc", [span("08 08:30", "08 17:00")], callouts: [span("08 04:00", "08 09:30")])
-  expect_plan(at_seven, roster_text([clinic], [siasi(), marc.replace("60", "55.5")]), """
+  clinic = session("08 08:30", "08 17:00", needs: 2, opens_with: 2)
+  marc = nurse("Marc", wage: "55.5", callouts: [span("08 04:00", "08 09:30")])
+  expect_output(at_seven, roster_text([clinic], [siasi(), marc]), """
     Cover from 2027-01-08 07:00
       order in Siasi 2027-01-08 09:30 to 17:00, longest rest 6h30
       order in Marc 2027-01-08 09:30 to 17:00, longest rest 5h30
@@ -626,8 +610,14 @@ test "a mistake in the roster still exits with 1 under --cover" with scenarios {
 
 test "a small saving has a minus sign, and a name can't add a line to the plan" with scenarios {
   // Two minutes at the callout rate come to 0.03, and take the place of a phone minimum of 0.30.
-  ann = off_shift(`Ann\nBo`, 60, span("08 08:30", "08 08:32"))
-    .replace("60,", "0.6, \"phone\": [{span("08 08:31", "08 08:32")}],")
+  ann = nurse(
+    `Ann\nBo`,
+    wage: "0.6",
+    shifts: [],
+    phone: [span("08 08:31", "08 08:32")],
+    available: [span("08 08:30", "08 08:32")],
+  )
+
   with_tool(() => {
     lines = run_command(
       at_seven,
@@ -640,20 +630,10 @@ test "a small saving has a minus sign, and a name can't add a line to the plan" 
   })
 }
 
-// A callout with its own minimum, which is written as JSON.
-fn own(from: Str, to: Str, minimum: Str) -> Text {
-  span(from, to, ", \"minimum_minutes\": {minimum}")
-}
-
-fn on_days(name: Str, callouts: [Text], wage: Str = "60") -> Text {
-  nurse(name, [span("08 08:30", "08 17:00")], callouts: callouts)
-    .replace(`"hourly_wage": 60`, "\"hourly_wage\": {wage}")
-}
-
 test "a callout's own minimum may be longer than the agreement's" with scenarios {
-  siasi = on_days("Siasi", [own("07 22:00", "08 00:30", "360")])
-  marc = on_days("Marc", [span("07 22:00", "08 00:30")], wage: "55.5")
-  expect_report(roster_text([], [siasi, marc]), """
+  siasi = nurse("Siasi", callouts: [own_minimum("07 22:00", "08 00:30", "360")])
+  marc = nurse("Marc", wage: "55.5", callouts: [span("07 22:00", "08 00:30")])
+  expect_output("", roster_text([], [siasi, marc]), """
     Siasi
       Minimum for callout 2027-01-07 22:00 to 2027-01-08 04:00
         callout 2027-01-07 22:00 to 2027-01-08 00:30
@@ -671,8 +651,8 @@ test "a callout's own minimum may be longer than the agreement's" with scenarios
 }
 
 test "a shorter minimum leaves the nurse's rest as it was" with scenarios {
-  siasi = on_days("Siasi", [own("08 01:00", "08 01:10", "60")])
-  expect_report(roster_text([session("08 08:30", "08 17:00")], [siasi]), """
+  siasi = nurse("Siasi", callouts: [own_minimum("08 01:00", "08 01:10", "60")])
+  expect_output("", roster_text([session("08 08:30", "08 17:00")], [siasi]), """
     Clinic 2027-01-08 08:30 to 17:00: opens late, at 2027-01-08 09:10
       closed 2027-01-08 08:30 to 09:10, with 0 of 1 nurse
 
@@ -690,12 +670,14 @@ test "a shorter minimum leaves the nurse's rest as it was" with scenarios {
 test "calls after a shorter minimum start their own, and null is the agreement's" with scenarios {
   siasi = nurse(
     "Siasi",
-    [span("08 08:30", "08 17:00")],
+    callouts: [
+      own_minimum("07 19:00", "07 19:10", "60"),
+      own_minimum("07 21:00", "07 21:45", "null"),
+    ],
     phone: [span("07 20:15", "07 20:20")],
-    callouts: [own("07 19:00", "07 19:10", "60"), own("07 21:00", "07 21:45", "null")],
   )
 
-  expect_report(roster_text([], [siasi]), """
+  expect_output("", roster_text([], [siasi]), """
     Siasi
       Minimum for callout 2027-01-07 19:00 to 20:00
         callout 2027-01-07 19:00 to 19:10
@@ -712,10 +694,10 @@ test "calls after a shorter minimum start their own, and null is the agreement's
 
 test "a callout is paid as worked with a minimum of 0, past its minimum, or from work"
     with scenarios {
-  siasi = on_days("Siasi", [own("07 20:00", "07 20:20", "0")])
-  marc = on_days("Marc", [own("07 20:00", "07 21:30", "60")], wage: "55.5")
-  ann = on_days("Ann", [own("08 16:30", "08 18:00", "360")])
-  expect_report(roster_text([], [siasi, marc, ann]), """
+  siasi = nurse("Siasi", callouts: [own_minimum("07 20:00", "07 20:20", "0")])
+  marc = nurse("Marc", wage: "55.5", callouts: [own_minimum("07 20:00", "07 21:30", "60")])
+  ann = nurse("Ann", callouts: [own_minimum("08 16:30", "08 18:00", "360")])
+  expect_output("", roster_text([], [siasi, marc, ann]), """
     Siasi
       No minimum
         callout 2027-01-07 20:00 to 20:20
@@ -740,10 +722,10 @@ test "a callout is paid as worked with a minimum of 0, past its minimum, or from
 }
 
 test "a callout's own minimum is paid under a plan" with scenarios {
-  marc = on_days("Marc", [own("08 02:15", "08 04:00", "480")], wage: "55.5")
-  siasi = on_days("Siasi", [own("08 02:50", "08 03:00", "60")])
+  marc = nurse("Marc", wage: "55.5", callouts: [own_minimum("08 02:15", "08 04:00", "480")])
+  siasi = nurse("Siasi", callouts: [own_minimum("08 02:50", "08 03:00", "60")])
   clinic = [session("08 08:30", "08 17:00", needs: 2)]
-  expect_plan(at_seven, roster_text(clinic, [marc, siasi]), """
+  expect_output(at_seven, roster_text(clinic, [marc, siasi]), """
     Cover from 2027-01-08 07:00
       order in Siasi 2027-01-08 08:30 to 12:00, longest rest 5h30
       closed 2h30 before, 0h00 after
@@ -775,10 +757,6 @@ test "a callout's own minimum is paid under a plan" with scenarios {
     """)
 }
 
-fn with_own_minimum(minimum: Str) -> Text {
-  roster_text([], [on_days("Siasi", [own("08 01:00", "08 02:00", minimum)])])
-}
-
 test "a minimum that isn't a whole number of 0 or more is refused, with its place" with scenarios {
   (minimum, reason) = each(
     ("-30", "must be at least 0"),
@@ -798,14 +776,15 @@ test "a minimum that runs past the year 9998 is refused" with scenarios {
 }
 
 test "no other kind of span can have a minimum" with scenarios {
-  entry = own("08 01:00", "08 01:10", "60")
-  by_phone = roster_text([], [nurse("Siasi", [span("08 08:30", "08 17:00")], phone: [entry])])
+  entry = own_minimum("08 01:00", "08 01:10", "60")
+  opening_hours =
+    span("08 01:00", "08 01:10", `, "minimum_minutes": 60, "needs": 1, "opens_with": 1`)
   (place, roster) = each(
-    ("nurses[0].phone", by_phone),
-    ("nurses[0].ordered_in", by_phone.replace(`"phone": [`, `"ordered_in": [`)),
-    ("nurses[0].available", by_phone.replace(`"phone": [`, `"available": [`)),
-    ("nurses[0].shifts", roster_text([], [nurse("Siasi", [entry])])),
-    ("clinic", roster_text([entry.replace("60", `60, "needs": 1, "opens_with": 1`)], [])),
+    ("nurses[0].phone", roster_text([], [nurse("Siasi", phone: [entry])])),
+    ("nurses[0].ordered_in", roster_text([], [nurse("Siasi", ordered_in: [entry])])),
+    ("nurses[0].available", roster_text([], [nurse("Siasi", available: [entry])])),
+    ("nurses[0].shifts", roster_text([], [nurse("Siasi", shifts: [entry])])),
+    ("clinic", roster_text([opening_hours], [])),
   )
 
   with_tool(() => {
@@ -816,16 +795,9 @@ test "no other kind of span can have a minimum" with scenarios {
   })
 }
 
-// Adds a list of spans to a nurse, such as `ordered_in`.
-fn with_spans(entry: Str, field: Str, spans: [Text]) -> Text {
-  entry.replace(`"shifts"`, "\"{field}\": [{spans.join(", ")}], \"shifts\"")
-}
-
-fn all_day() -> Text { span("08 08:30", "08 17:00") }
-
 test "a plan pays no minimum for a callout from the clinic" with scenarios {
-  ann = on_days("Ann", [span("08 02:00", "08 03:00"), span("08 13:00", "08 13:30")])
-  expect_plan(at_seven, roster_text([session("08 08:30", "08 17:00")], [ann]), """
+  ann = nurse("Ann", callouts: [span("08 02:00", "08 03:00"), span("08 13:00", "08 13:30")])
+  expect_output(at_seven, roster_text([session("08 08:30", "08 17:00")], [ann]), """
     Cover from 2027-01-08 07:00
       order in Ann 2027-01-08 08:30 to 13:00, longest rest 5h30
       order in Ann 2027-01-08 13:30 to 17:00, longest rest 5h30
@@ -850,8 +822,8 @@ test "a plan pays no minimum for a callout from the clinic" with scenarios {
 }
 
 test "a callout from the clinic has no minimum on a day off either" with scenarios {
-  ann = with_spans(off_shift("Ann", 60, all_day()), "callouts", [span("08 16:00", "08 16:30")])
-  expect_plan(at_seven, roster_text([session("08 08:30", "08 17:00")], [ann]), """
+  ann = nurse("Ann", shifts: [], callouts: [span("08 16:00", "08 16:30")], available: [all_day])
+  expect_output(at_seven, roster_text([session("08 08:30", "08 17:00")], [ann]), """
     Cover from 2027-01-08 07:00
       order in Ann 2027-01-08 08:30 to 16:00, longest rest 11h00
       order in Ann 2027-01-08 16:30 to 17:00, longest rest 3h00
@@ -870,23 +842,25 @@ test "a callout from the clinic has no minimum on a day off either" with scenari
     """)
 }
 
-// A nurse on days who had a broken night, and is ordered in from the start of the shift.
-fn ordered_until(name: Str, release: Str, callouts: [Text], phone: [Text] = []) -> Text {
-  entry = nurse(name, [all_day()], phone, [span("08 02:00", "08 03:00")] + callouts)
-  with_spans(entry, "ordered_in", [span("08 08:30", release)])
-}
-
 test "a call as an order ends has no minimum, unless the shift ends too" with scenarios {
+  night = span("08 02:00", "08 03:00")
   nurses = [
-    ordered_until("Ann", "08 16:30", [own("08 16:30", "08 17:30", "360")]),
-    ordered_until("Bea", "08 17:00", [span("08 17:00", "08 18:00")]),
-    ordered_until("Cora", "08 12:00", [], phone: [span("08 12:00", "08 12:10")]),
-    ordered_until("Dina", "08 08:55", [span("08 09:00", "08 10:00")], phone: [
-      span("08 08:50", "08 09:05"),
+    nurse("Ann", callouts: [night, own_minimum("08 16:30", "08 17:30", "360")], ordered_in: [
+      span("08 08:30", "08 16:30"),
     ]),
+    nurse("Bea", callouts: [night, span("08 17:00", "08 18:00")], ordered_in: [all_day]),
+    nurse("Cora", callouts: [night], phone: [span("08 12:00", "08 12:10")], ordered_in: [
+      span("08 08:30", "08 12:00"),
+    ]),
+    nurse(
+      "Dina",
+      callouts: [night, span("08 09:00", "08 10:00")],
+      phone: [span("08 08:50", "08 09:05")],
+      ordered_in: [span("08 08:30", "08 08:55")],
+    ),
   ]
 
-  expect_report(roster_text([], nurses), """
+  expect_output("", roster_text([], nurses), """
     Ann
       Minimum for callout 2027-01-08 02:00 to 06:00
         callout 2027-01-08 02:00 to 03:00
@@ -940,8 +914,8 @@ test "a call as an order ends has no minimum, unless the shift ends too" with sc
 }
 
 test "a plan pays the higher rate to a sleepless nurse on her day off" with scenarios {
-  ann = with_spans(off_shift("Ann", 60, all_day()), "callouts", [span("07 21:00", "08 08:00")])
-  expect_plan(at_seven, roster_text([session("08 08:30", "08 17:00")], [ann]), """
+  ann = nurse("Ann", shifts: [], callouts: [span("07 21:00", "08 08:00")], available: [all_day])
+  expect_output(at_seven, roster_text([session("08 08:30", "08 17:00")], [ann]), """
     Cover from 2027-01-08 07:00
       order in Ann 2027-01-08 08:30 to 17:00, longest rest 0h30
       closed 8h30 before, 0h00 after
@@ -961,26 +935,29 @@ test "a plan pays the higher rate to a sleepless nurse on her day off" with scen
     """)
 }
 
-fn ordered_on_day_off(name: Str, ordered_in: [Text], callouts: [Text]) -> Text {
-  with_spans(nurse(name, [], callouts: callouts), "ordered_in", ordered_in)
-}
-
 test "rest is judged before an order that begins a day, and before no other" with scenarios {
   first = span("08 08:30", "08 12:00")
   both = [first, span("08 13:00", "08 17:00")]
-  dina = on_days("Dina", [span("08 18:00", "08 19:00")])
   nurses = [
-    ordered_on_day_off("Ann", both, [span("07 23:30", "08 00:30")]),
-    ordered_on_day_off("Bea", both, [span("07 23:30", "08 00:31"), span("08 20:00", "08 21:00")]),
-    ordered_on_day_off(
-      "Cora",
-      [first],
-      [span("08 02:00", "08 03:00"), span("08 07:30", "08 08:30")],
+    nurse("Ann", shifts: [], callouts: [span("07 23:30", "08 00:30")], ordered_in: both),
+    nurse(
+      "Bea",
+      shifts: [],
+      callouts: [span("07 23:30", "08 00:31"), span("08 20:00", "08 21:00")],
+      ordered_in: both,
     ),
-    with_spans(dina, "ordered_in", [span("08 22:00", "08 23:00")]),
+    nurse(
+      "Cora",
+      shifts: [],
+      callouts: [span("08 02:00", "08 03:00"), span("08 07:30", "08 08:30")],
+      ordered_in: [first],
+    ),
+    nurse("Dina", callouts: [span("08 18:00", "08 19:00")], ordered_in: [
+      span("08 22:00", "08 23:00"),
+    ]),
   ]
 
-  expect_report(roster_text([], nurses), """
+  expect_output("", roster_text([], nurses), """
     Ann
       Minimum for callout 2027-01-07 23:30 to 2027-01-08 03:30
         callout 2027-01-07 23:30 to 2027-01-08 00:30
@@ -1020,8 +997,8 @@ test "rest is judged before an order that begins a day, and before no other" wit
 
 test "one nurse can't open a clinic that needs two, however her name is typed" with scenarios {
   again = each("Mary  Ann O’Neil", "Mary Ann O‘Neil", "Mary\u{A0}Ann O'Neil")
-  clinic = span("08 08:30", "08 17:00", `, "needs": 2, "opens_with": 2`)
-  nurses = [on_days("Mary Ann O'Neil", []), on_days(again, [])]
+  clinic = session("08 08:30", "08 17:00", needs: 2, opens_with: 2)
+  nurses = [nurse("Mary Ann O'Neil"), nurse(again)]
   expect_refusal(roster_text([clinic], nurses), "two nurses are named {again}")
 }
 
@@ -1032,12 +1009,13 @@ test "--spare finds a name with either apostrophe, and it's printed as given" wi
   })
 }
 
-const huge = 100_000_000_000_000_000
-
 test "a plan for a huge head count orders in all whom it can" with scenarios {
-  nurses = [on_days("Ann", [span("08 02:00", "08 03:00")]), off_shift("O’Neil", 60, all_day())]
+  nurses = [
+    nurse("Ann", callouts: [span("08 02:00", "08 03:00")]),
+    nurse("O’Neil", shifts: [], available: [all_day]),
+  ]
   roster = roster_text([session("08 08:30", "08 17:00", needs: huge)], nurses)
-  expect_plan("{at_seven} --full --spare \"O'Neil\"", roster, """
+  expect_output("{at_seven} --full --spare \"O'Neil\"", roster, """
     Cover from 2027-01-08 07:00
       order in Ann 2027-01-08 08:30 to 17:00, longest rest 5h30
       closed 2h30 before, 0h00 after
@@ -1062,27 +1040,33 @@ test "a plan for a huge head count orders in all whom it can" with scenarios {
 }
 
 test "a plan orders in nobody if it takes a huge head count to open" with scenarios {
-  clinic = span("08 08:30", "08 17:00", ", \"needs\": {huge}, \"opens_with\": {huge}")
-  expect_plan(at_seven, roster_text([clinic], [off_shift("Ann", 60, all_day())]), """
-    Cover from 2027-01-08 07:00
-      no orders
-      closed 8h30 before, 8h30 after
-      short 0h00 before, 0h00 after
-      extra cost 0.00
+  clinic = session("08 08:30", "08 17:00", needs: huge, opens_with: huge)
+  expect_output(
+    at_seven,
+    roster_text([clinic], [nurse("Ann", shifts: [], available: [all_day])]),
+    """
+      Cover from 2027-01-08 07:00
+        no orders
+        closed 8h30 before, 8h30 after
+        short 0h00 before, 0h00 after
+        extra cost 0.00
 
-    Clinic 2027-01-08 08:30 to 17:00: can't open
-      closed 2027-01-08 08:30 to 17:00, with 0 of 100,000,000,000,000,000 nurses
+      Clinic 2027-01-08 08:30 to 17:00: can't open
+        closed 2027-01-08 08:30 to 17:00, with 0 of 100,000,000,000,000,000 nurses
 
-    Ann
-      Total      0.00
-    """)
+      Ann
+        Total      0.00
+      """,
+  )
 }
 
 test "a leap second or a nanosecond is refused, in a roster or after --cover" with scenarios {
   time = "08 02:00:{each("30", "60", "00.000000001")}"
   reason = "\"2027-01-{time}\" isn't a whole minute"
-  roster =
-    roster_text([session("08 08:30", "08 17:00")], [on_days("Ann", [span(time, "08 03:00")])])
+  roster = roster_text(
+    [session("08 08:30", "08 17:00")],
+    [nurse("Ann", callouts: [span(time, "08 03:00")])],
+  )
   with_tool(() => {
     expect run_command("", input: roster)
       == CommandResult { exit_code: 1, stderr: "callouts: nurses[0].callouts[0].from: {reason}\n" }
