@@ -10,7 +10,11 @@ pub fn roster_text(clinic: [Text], nurses: [Text], terms: Str = usual_terms) -> 
 const usual_terms = agreement()
 
 // By default, this is the examples' agreement, which leaves out `break_minutes`.
-pub fn agreement(rest_minutes: Int = 480, window_minutes: Int = 660, break_minutes: Int? = none) -> Text {
+pub fn agreement(
+  rest_minutes: Int = 480,
+  window_minutes: Int = 660,
+  break_minutes: Int? = none,
+) -> Text {
   var rest = "\"minutes\": {rest_minutes}, \"window_minutes\": {window_minutes}"
   if break_minutes is some(minutes) { rest.add(", \"break_minutes\": {minutes}") }
   """
