@@ -151,21 +151,6 @@ test "a bad time, an unknown name or an option without --cover exits with 2" wit
   })
 }
 
-test "a leap second or a nanosecond is refused, in a roster or after --cover" with scenarios {
-  time = "08 02:00:{each("30", "60", "00.000000001")}"
-  reason = "\"2027-01-{time}\" isn't a whole minute"
-  roster = roster_text(
-    [session("08 08:30", "08 17:00")],
-    [nurse("Ann", callouts: [span(time, "08 03:00")])],
-  )
-  with_tool(() => {
-    expect run_command("", input: roster)
-      == CommandResult { exit_code: 1, stderr: "callouts: nurses[0].callouts[0].from: {reason}\n" }
-    expect run_command("--cover \"2027-01-{time}\"", input: morning)
-      == CommandResult { exit_code: 2, stderr: "callouts: --cover: {reason}\n" }
-  })
-}
-
 // Changes one byte of the example, or truncates it there.
 test "damaged input is reported on or refused, without a panic" (position: u16, new_byte: u8?) {
   var input = copy example

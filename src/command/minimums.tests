@@ -1,7 +1,7 @@
 // Which calls start a minimum, and what they are paid.
 import server/scenarios { run_command }
 import ../main { expect_output, expect_refusal, with_tool }
-import ./roster_json { all_day, nurse, own_minimum, roster_text, session, span }
+import ./roster_json { agreement, all_day, nurse, own_minimum, roster_text, session, span }
 
 fn with_own_minimum(minimum: Str) -> Text {
   roster_text([], [nurse("Siasi", callouts: [own_minimum("08 01:00", "08 02:00", minimum)])])
@@ -43,6 +43,29 @@ test "a 26-hour medevac is shown as 26 hours" with scenarios {
       Shift 2027-01-11 08:30, longest rest 11h00: rested
       Callout pay  26h00  x 1.50  2340.00
       Total                       2340.00
+    """)
+}
+
+test "phone advice that isn't work breaks no rest, and can earn the better rate" with scenarios {
+  advice = [span("08 04:00", "08 04:10"), span("08 09:00", "08 09:45")]
+  ann = nurse("Ann", callouts: [span("08 02:00", "08 03:00")], phone: advice)
+  terms = agreement(phone_is_work: false, phone_rate: "1.75")
+  expect_output("", roster_text([session("08 08:30", "08 17:00")], [ann], terms), """
+    Clinic 2027-01-08 08:30 to 17:00: opens late, at 2027-01-08 11:00
+      closed 2027-01-08 08:30 to 11:00, with 0 of 1 nurse
+
+    Ann
+      Minimum for callout 2027-01-08 02:00 to 06:00
+        callout 2027-01-08 02:00 to 03:00
+        phone advice 2027-01-08 04:00 to 04:10
+      Minimum for phone advice 2027-01-08 09:00 to 09:30
+        phone advice 2027-01-08 09:00 to 09:45
+      Shift 2027-01-08 08:30, longest rest 5h30: protected until 2027-01-08 11:00
+      Lost to rest 2027-01-08 08:30 to 11:00
+      Callout pay  3h50  x 1.50  345.00
+      Phone pay    0h55  x 1.75   96.25
+      Rest pay     2h30  x 1.00  150.00
+      Total                      591.25
     """)
 }
 
@@ -105,6 +128,42 @@ test "calls after a shorter minimum start their own, and null is the agreement's
       Callout pay  5h00  x 1.50  450.00
       Phone pay    0h30  x 1.00   30.00
       Total                      480.00
+    """)
+}
+
+test "a callout's own minimum counts in a tie, but not inside or straight after another"
+    with scenarios {
+  ann = nurse("Ann", callouts: [
+    own_minimum("07 20:00", "07 20:10", "60"),
+    own_minimum("07 20:00", "07 20:30", "360"),
+  ])
+  medevac = own_minimum("07 20:50", "07 22:00", "360")
+  bea = nurse("Bea", callouts: [medevac, own_minimum("07 20:00", "07 20:10", "60")])
+  cora = nurse("Cora", callouts: [own_minimum("07 19:30", "07 20:50", "60"), medevac])
+  expect_output("", roster_text([], [ann, bea, cora]), """
+    Ann
+      Minimum for callout 2027-01-07 20:00 to 2027-01-08 02:00
+        callout 2027-01-07 20:00 to 20:30
+        callout 2027-01-07 20:00 to 20:10
+      Shift 2027-01-08 08:30, longest rest 11h00: rested
+      Callout pay  6h00  x 1.50  540.00
+      Total                      540.00
+
+    Bea
+      Minimum for callout 2027-01-07 20:00 to 21:00
+        callout 2027-01-07 20:00 to 20:10
+        callout 2027-01-07 20:50 to 22:00
+      Shift 2027-01-08 08:30, longest rest 10h30: rested
+      Callout pay  2h00  x 1.50  180.00
+      Total                      180.00
+
+    Cora
+      Minimum for callout 2027-01-07 19:30 to 20:30
+        callout 2027-01-07 19:30 to 20:50
+        callout 2027-01-07 20:50 to 22:00
+      Shift 2027-01-08 08:30, longest rest 10h30: rested
+      Callout pay  2h30  x 1.50  225.00
+      Total                      225.00
     """)
 }
 

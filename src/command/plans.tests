@@ -219,6 +219,31 @@ test "rested nurses who are available come first, and the cheaper before the oth
     """)
 }
 
+test "a nurse who is already in is kept, though another is cheaper and more rested" with scenarios {
+  nurses = [
+    nurse("Ann", wage: "50", shifts: [], available: [all_day]),
+    nurse("Bea", shifts: [], ordered_in: [span("08 08:30", "08 10:00")], available: [all_day]),
+  ]
+
+  expect_output(at_seven, roster_text([session("08 08:30", "08 17:00")], nurses), """
+    Cover from 2027-01-08 07:00
+      order in Bea 2027-01-08 10:00 to 17:00, longest rest 9h30
+      closed 7h00 before, 0h00 after
+      short 0h00 before, 0h00 after
+      extra cost 630.00
+
+    Clinic 2027-01-08 08:30 to 17:00: opens on time
+      fully staffed
+
+    Ann
+      Total      0.00
+
+    Bea
+      Callout pay  8h30  x 1.50  765.00
+      Total                      765.00
+    """)
+}
+
 test "nobody is ordered in until there are enough to open" with scenarios {
   clinic = session("08 08:30", "08 17:00", needs: 2, opens_with: 2)
   marc = nurse("Marc", wage: "55.5", callouts: [span("08 04:00", "08 09:30")])
@@ -412,6 +437,32 @@ test "a plan pays the higher rate to a sleepless nurse on her day off" with scen
       Callout pay  11h00  x 1.50   990.00
       Higher rate   8h30  x 2.00  1020.00
       Total                       2010.00
+    """)
+}
+
+test "an extra order can lower a nurse's pay, since her day then begins rested" with scenarios {
+  ann = nurse(
+    "Ann",
+    shifts: [],
+    callouts: [span("08 06:00", "08 07:00")],
+    ordered_in: [span("08 13:00", "08 17:00")],
+    available: [span("08 08:30", "08 09:00")],
+  )
+  expect_output(at_seven, roster_text([session("08 08:30", "08 17:00")], [ann]), """
+    Cover from 2027-01-08 07:00
+      order in Ann 2027-01-08 08:30 to 09:00, longest rest 8h30
+      closed 4h30 before, 4h00 after
+      short 0h00 before, 0h00 after
+      extra cost -120.00
+
+    Clinic 2027-01-08 08:30 to 17:00: opens on time
+      closed 2027-01-08 09:00 to 13:00, with 0 of 1 nurse
+
+    Ann
+      Minimum for callout 2027-01-08 06:00 to 10:00
+        callout 2027-01-08 06:00 to 07:00
+      Callout pay  8h00  x 1.50  720.00
+      Total                      720.00
     """)
 }
 

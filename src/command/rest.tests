@@ -149,3 +149,50 @@ test "rest is judged before an order that begins a day, and before no other" wit
       Total                      450.00
     """)
 }
+
+test "an order is judged a whole rest after a shift, and a whole rest is owed after it"
+    with scenarios {
+  evening = [span("08 18:00", "08 19:00")]
+  order = [span("09 01:00", "09 02:00")]
+  nurses = [
+    nurse("Ann", callouts: evening, ordered_in: order),
+    nurse("Bea", shifts: [span("08 08:30", "08 17:01")], callouts: evening, ordered_in: order),
+    nurse(
+      "Cora",
+      shifts: [],
+      callouts: [span("08 02:00", "08 09:00")],
+      phone: [span("08 19:59", "08 20:05")],
+      ordered_in: [span("08 08:30", "08 12:00")],
+    ),
+  ]
+
+  expect_output("", roster_text([], nurses), """
+    Ann
+      Minimum for callout 2027-01-08 18:00 to 22:00
+        callout 2027-01-08 18:00 to 19:00
+      Shift 2027-01-08 08:30, longest rest 11h00: rested
+      Worked before rest was complete 2027-01-09 01:00 to 02:00
+      Callout pay  4h00  x 1.50  360.00
+      Higher rate  1h00  x 2.00  120.00
+      Total                      480.00
+
+    Bea
+      Minimum for callout 2027-01-08 18:00 to 22:00
+        callout 2027-01-08 18:00 to 19:00
+      Shift 2027-01-08 08:30, longest rest 11h00: rested
+      Callout pay  5h00  x 1.50  450.00
+      Total                      450.00
+
+    Cora
+      Minimum for callout 2027-01-08 02:00 to 06:00
+        callout 2027-01-08 02:00 to 09:00
+      Minimum for phone advice 2027-01-08 19:59 to 20:29
+        phone advice 2027-01-08 19:59 to 20:05
+      Worked before rest was complete 2027-01-08 08:30 to 12:00
+      Worked before rest was complete 2027-01-08 19:59 to 20:05
+      Callout pay  6h30  x 1.50   585.00
+      Phone pay    0h24  x 1.00    24.00
+      Higher rate  3h36  x 2.00   432.00
+      Total                      1041.00
+    """)
+}

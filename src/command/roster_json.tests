@@ -9,17 +9,20 @@ pub fn roster_text(clinic: [Text], nurses: [Text], terms: Str = usual_terms) -> 
 
 const usual_terms = agreement()
 
-// By default, this is the examples' agreement, which leaves out `break_minutes`.
+// By default, this is the examples' agreement, which leaves out the optional fields.
 pub fn agreement(
   rest_minutes: Int = 480,
   window_minutes: Int = 660,
   break_minutes: Int? = none,
+  phone_is_work: Bool = true,
+  phone_rate: Str = "1",
 ) -> Text {
   var rest = "\"minutes\": {rest_minutes}, \"window_minutes\": {window_minutes}"
   if break_minutes is some(minutes) { rest.add(", \"break_minutes\": {minutes}") }
+  if not phone_is_work { rest.add(`, "phone_is_work": false`) }
   """
     \{ "callout": \{ "minimum_minutes": 240, "rate": 1.5 },
-      "phone": \{ "minimum_minutes": 30, "rate": 1 },
+      "phone": \{ "minimum_minutes": 30, "rate": {phone_rate} },
       "rest": \{ {rest} }, "higher_rate": 2 }
     """
 }
