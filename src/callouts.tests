@@ -1,19 +1,12 @@
 import ./roster { CallTerms }
-import ./samples { Sketch, as_callouts, at, between, called_out, spans_of }
+import ./samples { Sketch, as_callouts, at, between, called_out, spans_of, usual_agreement }
 import ./timeline { Span }
-
-const usual = Agreement {
-  callout: CallTerms { minimum_minutes: 240, rate: 1.5 },
-  phone: CallTerms { minimum_minutes: 30, rate: 1 },
-  rest: rest.Rules { minutes: 480, window_minutes: 660 },
-  higher_rate: 2,
-}
 
 fn ann() -> Nurse {
   Nurse { name: "Ann", hourly_wage: 60, shifts: [between(830, 1700)] }
 }
 
-fn alone(nurse: Nurse, agreement: Agreement = usual) -> Outcome {
+fn alone(nurse: Nurse, agreement: Agreement = usual_agreement) -> Outcome {
   session = clinic.Session { hours: between(830, 1200), needs: 1, opens_with: 1 }
   assess(Roster { agreement, nurses: [nurse], clinic: [session] })
 }
@@ -75,16 +68,20 @@ test "phone advice breaks rest unless the agreement says that it isn't work" {
   nurse = Nurse { ..ann(), phone: [between(300, 305)] }
   expect alone(nurse).nurses[0].mornings[0].verdict == :protected_until(at(1105))
 
-  lenient = Agreement { ..usual, rest: rest.Rules { ..usual.rest, phone_is_work: false } }
+  lenient = Agreement {
+    ..usual_agreement,
+    rest: rest.Rules { ..usual_agreement.rest, phone_is_work: false },
+  }
+
   expect alone(nurse, lenient).nurses[0].mornings[0].verdict == :rested
   expect alone(nurse, lenient).nurses[0].pay.total == 30
 }
 
 test "phone advice in hours lost to rest is paid as worked, even past its minimum" {
   agreement = Agreement {
-    ..usual,
+    ..usual_agreement,
     phone: CallTerms { minimum_minutes: each(0, 30), rate: 1 },
-    rest: rest.Rules { ..usual.rest, phone_is_work: false },
+    rest: rest.Rules { ..usual_agreement.rest, phone_is_work: false },
   }
 
   nurse = Nurse { ..ann(), callouts: [called_out(200, 300)], phone: [between(900, 1030)] }
@@ -119,10 +116,11 @@ test "a callout's own minimum may run to the end of the calendar, and no further
 }
 
 test "a roster that can't be priced is refused" {
-  expect alone(ann(), Agreement { ..usual, higher_rate: 1.49 }) fails Problem.higher_rate_is_lower
-  expect assess(Roster { agreement: usual, nurses: [ann(), ann()] }) fails Problem.repeated_name(
-    "Ann"
-  )
+  underpaying = Agreement { ..usual_agreement, higher_rate: 1.49 }
+  expect alone(ann(), underpaying) fails Problem.higher_rate_is_lower
+
+  twice = Roster { agreement: usual_agreement, nurses: [ann(), ann()] }
+  expect assess(twice) fails Problem.repeated_name("Ann")
 
   forever = Span { from: Int.min_value(), to: Int.max_value() }
   expect alone(Nurse { ..ann(), phone: [forever] }) fails Problem.outside_calendar("Ann")
@@ -134,12 +132,12 @@ test "a roster that can't be priced is refused" {
 test "a nurse can't be listed twice by typing their name another way" {
   again = each("Zoë ", "\u{A0}Zoë", "ZOË", "Zoe\u{308}")
   nurses: List<Nurse> = [Nurse { ..ann(), name: "Zoë" }, ann(), Nurse { ..ann(), name: again }]
-  expect assess(Roster { agreement: usual, nurses }) fails Problem.repeated_name(again)
+  expect assess(Roster { agreement: usual_agreement, nurses }) fails Problem.repeated_name(again)
 }
 
 test "names that differ by an accent are two nurses, and are kept as typed" {
   nurses: List<Nurse> = [Nurse { ..ann(), name: "Zoë" }, Nurse { ..ann(), name: "Zoe" }]
-  expect assess(Roster { agreement: usual, nurses }).nurses.map(nurse => nurse.name)
+  expect assess(Roster { agreement: usual_agreement, nurses }).nurses.map(nurse => nurse.name)
     == ["Zoë", "Zoe"]
 }
 
@@ -147,7 +145,7 @@ test "without break_minutes, any nurse's gap that's a minute short of a rest is 
   // The second shift is inside the first, so its end begins no gap.
   shifts: List<Span> = [between(2459, 3000), between(900, 1000), between(830, 1700)]
   nurses: List<Nurse> = [ann(), Nurse { ..ann(), name: "Bo", shifts }]
-  expect assess(Roster { agreement: usual, nurses }) fails Problem.needs_break_minutes(
+  expect assess(Roster { agreement: usual_agreement, nurses }) fails Problem.needs_break_minutes(
     "Bo",
     between(1700, 2459),
   )
@@ -168,20 +166,18 @@ test "an answer without break_minutes is the answer for every break_minutes" (
 ) {
   nurse = Nurse { ..ann(), shifts: spans_of(shifts), callouts: as_callouts(spans_of(callouts)) }
   rules = rest.Rules { minutes, window_minutes: minutes + 3 }
-  outcome = alone(nurse, Agreement { ..usual, rest: rules }) catch _ { return }
+  outcome = alone(nurse, Agreement { ..usual_agreement, rest: rules }) catch _ { return }
   for break_minutes in 0..minutes {
-    expect alone(nurse, Agreement { ..usual, rest: rest.Rules { ..rules, break_minutes } })
-      == outcome
+    with_breaks = Agreement { ..usual_agreement, rest: rest.Rules { ..rules, break_minutes } }
+    expect alone(nurse, with_breaks) == outcome
   }
 }
 
 test "the clinic never counts more nurses in a minute than there are" (hours: List<Sketch>) {
   sessions = spans_of(hours).map(span => clinic.Session { hours: span, needs: 1, opens_with: 1 })
   nurse = Nurse { ..ann(), shifts: [Span { from: 0, to: 100 }] }
-  outcome = assess(Roster { agreement: usual, nurses: [nurse], clinic: sessions }) catch _ {
-    return
-  }
-
+  roster = Roster { agreement: usual_agreement, nurses: [nurse], clinic: sessions }
+  outcome = assess(roster) catch _ { return }
   for minute in 0..100 {
     staffed =
       outcome.clinic.count(each => each.session.hours.has(minute) and each.shortages.is_empty())
@@ -205,7 +201,7 @@ test "the longest and dearest roster that's promised an answer gets one" {
     callouts: as_callouts([Span { from, to }]),
   }
 
-  agreement = Agreement { ..usual, higher_rate: 100 }
+  agreement = Agreement { ..usual_agreement, higher_rate: 100 }
   found = alone(nurse, agreement).nurses[0]
   expect found.mornings[0].verdict == :protected_until(to + 480)
   expect found.pay.higher.amount.units == (to - from - 480) / 60 * 100_000_000 * 100

@@ -1,17 +1,10 @@
-import ./samples { at, between, called_out }
+import ./samples { at, between, tired, usual_agreement }
 
-const usual = rest.Rules { minutes: 480, window_minutes: 660 }
-
-fn ann() -> Nurse {
-  Nurse {
-    name: "Ann",
-    hourly_wage: 60,
-    shifts: [between(830, 1700)],
-    callouts: [called_out(200, 300)],
-  }
-}
-
-fn diary_at(clock: Int, nurse: Nurse = ann(), rules: rest.Rules = usual) -> Diary {
+fn diary_at(
+  clock: Int,
+  nurse: Nurse = tired("Ann"),
+  rules: rest.Rules = usual_agreement.rest,
+) -> Diary {
   var diary = Diary.new(rules, nurse)
   diary.move_to(at(clock))
   diary
@@ -35,20 +28,22 @@ test "an order starts the rest again" {
 }
 
 test "a nurse who is available can be ordered in, but not from a callout" {
-  nurse = Nurse { ..ann(), available: [between(100, 400)] }
+  nurse = Nurse { ..tired("Ann"), available: [between(100, 400)] }
   expect diary_at(each(100, 300), nurse).standing() == (false, true)
   expect diary_at(each(59, 200, 400), nurse).standing() == (false, false)
 }
 
 test "the roster's own order counts once it has happened" {
-  nurse = Nurse { ..ann(), ordered_in: [between(900, 1000)] }
+  nurse = Nurse { ..tired("Ann"), ordered_in: [between(900, 1000)] }
   expect diary_at(900, nurse).standing() == (true, false)
   expect diary_at(900, nurse).last_order_ended is none
   expect diary_at(1200, nurse).last_order_ended == at(1000)
 }
 
 test "phone advice breaks rest only if it's work" {
-  nurse = Nurse { ..ann(), phone: [between(500, 510)] }
+  nurse = Nurse { ..tired("Ann"), phone: [between(500, 510)] }
   expect diary_at(830, nurse).longest_rest() == 270
-  expect diary_at(830, nurse, rest.Rules { ..usual, phone_is_work: false }).longest_rest() == 330
+
+  lenient = rest.Rules { ..usual_agreement.rest, phone_is_work: false }
+  expect diary_at(830, nurse, lenient).longest_rest() == 330
 }
