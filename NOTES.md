@@ -17,7 +17,7 @@
 11. The report under a plan is just what entering its orders as `ordered_in` would give.
 12. A callout's own minimum changes nobody's rest or return time, nor the clinic's staffing, nor whom
     a plan orders in.
-13. Listing the same callouts in another sequence changes nobody's pay.
+13. The same callouts give the same pay, however they're listed.
 14. A call that takes a nurse from ordered work starts no minimum. That includes a callout or phone
     advice that begins just as the order ends, whether or not the nurse comes back, unless their
     shift ends in that minute too. It doesn't include a callout that begins later, even if phone

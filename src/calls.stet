@@ -209,11 +209,11 @@ pub fn group(calls: [Call], no_minimum: Timeline) -> List<Group> {
     }
   }
 
-  proof order_is_ignored(groups, sorted, calls)
+  proof shuffling_is_ignored(groups, sorted, calls)
   groups
 }
 
-pub proof fn order_is_ignored(groups: [Group], sorted: [Call], calls: [Call]) {
+pub proof fn shuffling_is_ignored(groups: [Group], sorted: [Call], calls: [Call]) {
   require every call in calls { sorted.has(call) }, every call in sorted { calls.has(call) }
   require open_when_due(groups, sorted)
   claim open_when_due(groups, calls)

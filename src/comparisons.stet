@@ -12,8 +12,8 @@ pub proof fn minimums_change_no_rest(agreement: Agreement, one: Nurse, other: Nu
   }
 }
 
-// Rule 13. The same callouts in any order give the same pay, line by line.
-pub proof fn order_changes_no_pay(agreement: Agreement, one: Nurse, other: Nurse) {
+// Rule 13. The same callouts give the same pay, line by line, however they're listed.
+pub proof fn shuffling_changes_no_pay(agreement: Agreement, one: Nurse, other: Nurse) {
   require can_assess(agreement, one), can_assess(agreement, other)
   require other == Nurse { ..one, callouts: other.callouts }
   require is_permutation(other.callouts, one.callouts)

@@ -1,5 +1,5 @@
-// A slow model of a plan, from the ticket's words. It settles one minute at a time, and asks
-// `assess` afresh after each order, so it shares no logic with the planner.
+// A slow model of a plan, from "Whom to order in" in README.md. It settles one minute at a time,
+// and asks `assess` afresh after each order, so it shares no logic with the planner.
 import random
 import ./callouts { NurseOutcome, Outcome }
 import ./clinic { Session }

@@ -368,8 +368,8 @@ test "the library agrees with the model" {
 // This one gives `stet test --for` new rosters to try.
 test "the library agrees with the model on any seed" (seed: u32) { expect_agreement_on(seed) }
 
-// Rule 13. Each callout gets a twin that begins with it, since a tie is where order could matter.
-test "the order in which callouts are listed changes nobody's pay" {
+// Rule 13. Each callout gets a twin that begins with it, since shuffling could matter in a tie.
+test "shuffling the callouts changes nobody's pay" {
   for seed in 0..1000 {
     var rng = random.new(u32(seed))
     var twinned = draw_roster(edit rng)

@@ -11,18 +11,18 @@ import ./rest
 import ./timeline { Minutes }
 import ./wall_clock { show, show_span }
 
-pub fn write(station: Zone, outcome: Outcome) -> Text {
-  sessions = outcome.clinic.map(staffing => clinic_section(station, staffing))
-  nurses = outcome.nurses.map(nurse => nurse_section(station, nurse))
+pub fn write(time_zone: Zone, outcome: Outcome) -> Text {
+  sessions = outcome.clinic.map(staffing => clinic_section(time_zone, staffing))
+  nurses = outcome.nurses.map(nurse => nurse_section(time_zone, nurse))
   (sessions + nurses).join("\n")
 }
 
 // The plan, and then the usual report for the roster with its orders added.
-pub fn write_plan(station: Zone, plan: cover.Plan) -> Text {
-  var text = "Cover from {show(station, plan.from)}\n"
+pub fn write_plan(time_zone: Zone, plan: cover.Plan) -> Text {
+  var text = "Cover from {show(time_zone, plan.from)}\n"
   for order in plan.orders {
     name = printf.replace_control_chars(plan.outcome.nurses[order.nurse].name)
-    times = show_span(station, order.span)
+    times = show_span(time_zone, order.span)
     text.add("  order in {name} {times}, longest rest {hours(order.longest_rest)}\n")
   }
 
@@ -30,65 +30,65 @@ pub fn write_plan(station: Zone, plan: cover.Plan) -> Text {
   text.add("  closed {hours(plan.closed.before)} before, {hours(plan.closed.after)} after\n")
   text.add("  short {hours(plan.short.before)} before, {hours(plan.short.after)} after\n")
   text.add("  extra cost {plan.extra_cost.text()}\n\n")
-  text + write(station, plan.outcome)
+  text + write(time_zone, plan.outcome)
 }
 
-fn clinic_section(station: Zone, staffing: clinic.Staffing) -> Text {
+fn clinic_section(time_zone: Zone, staffing: clinic.Staffing) -> Text {
   session = staffing.session
   opening = match staffing.opens_at {
     none => "can't open"
     some(minute) if minute == session.hours.from => "opens on time"
-    some(minute) => "opens late, at {show(station, minute)}"
+    some(minute) => "opens late, at {show(time_zone, minute)}"
   }
 
-  var text = "Clinic {show_span(station, session.hours)}: {opening}\n"
+  var text = "Clinic {show_span(time_zone, session.hours)}: {opening}\n"
   for shortage in staffing.shortages {
     state = if shortage.is_closed { "closed" } else { "short" }
     headcount = "{shortage.present} of {session.needs.with_noun("nurse", "nurses")}"
-    text.add("  {state} {show_span(station, shortage.span)}, with {headcount}\n")
+    text.add("  {state} {show_span(time_zone, shortage.span)}, with {headcount}\n")
   }
 
   if staffing.shortages.is_empty() { text.add("  fully staffed\n") }
   text
 }
 
-fn nurse_section(station: Zone, nurse: NurseOutcome) -> Text {
+fn nurse_section(time_zone: Zone, nurse: NurseOutcome) -> Text {
   var text = "{printf.replace_control_chars(nurse.name)}\n"
-  for group in nurse.groups { text.add(group_lines(station, group)) }
-  for morning in nurse.mornings { text.add(morning_line(station, morning)) }
+  for group in nurse.groups { text.add(group_lines(time_zone, group)) }
+  for morning in nurse.mornings { text.add(morning_line(time_zone, morning)) }
   for span in nurse.pay.higher.time.spans {
-    text.add("  Worked before rest was complete {show_span(station, span)}\n")
+    text.add("  Worked before rest was complete {show_span(time_zone, span)}\n")
   }
 
   for span in nurse.pay.lost_to_rest.time.spans {
-    text.add("  Lost to rest {show_span(station, span)}\n")
+    text.add("  Lost to rest {show_span(time_zone, span)}\n")
   }
 
   for line in pay_table(nurse.pay).lines() { text.add("  {line}\n") }
   text
 }
 
-fn group_lines(station: Zone, group: calls.Group) -> Text {
+fn group_lines(time_zone: Zone, group: calls.Group) -> Text {
   var text = match group.minimum() {
-    some(minimum) => "  Minimum for {group.kind.label} {show_span(station, minimum)}\n"
+    some(minimum) => "  Minimum for {group.kind.label} {show_span(time_zone, minimum)}\n"
     none => "  No minimum\n"
   }
 
   for call in group.calls {
-    text.add("    {call.kind.label} {show_span(station, call.span)}\n")
+    text.add("    {call.kind.label} {show_span(time_zone, call.span)}\n")
   }
 
   text
 }
 
-fn morning_line(station: Zone, morning: rest.Morning) -> Text {
+fn morning_line(time_zone: Zone, morning: rest.Morning) -> Text {
   verdict = match morning.verdict {
     :rested => "rested"
     :short_turnaround => "not delayed, but the roster leaves too little rest"
-    :protected_until(minute) => "protected until {show(station, minute)}"
+    :protected_until(minute) => "protected until {show(time_zone, minute)}"
   }
 
-  "  Shift {show(station, morning.shift_starts)}, longest rest {hours(morning.longest_rest)}: {verdict}\n"
+  "  Shift {show(time_zone, morning.shift_starts)}, longest rest {hours(morning.longest_rest)}: {verdict}\n"
 }
 
 fn pay_table(owed: pay.Pay) -> Text {

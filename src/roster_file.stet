@@ -43,12 +43,12 @@ pub fn read(source: [u8]) -> Station {
     fail Mistake { message: if e.path.is_empty() { "{e.reason}" } else { "{e.path}: {e.reason}" } }
   }
 
-  station = tzdata.load(document.time_zone)
+  time_zone = tzdata.load(document.time_zone)
     else fail Mistake { message: "time_zone: no zone is named {json.quote(document.time_zone)}" }
 
   var sessions = List<clinic.Session>()
   for index, session in document.clinic {
-    hours = read_span(station, "clinic[{index}]", session.from, session.to)
+    hours = read_span(time_zone, "clinic[{index}]", session.from, session.to)
     sessions.push(clinic.Session { hours, needs: session.needs, opens_with: session.opens_with })
   }
 
@@ -57,42 +57,42 @@ pub fn read(source: [u8]) -> Station {
     nurses.push(roster.Nurse {
       name: nurse.name,
       hourly_wage: nurse.hourly_wage,
-      shifts: read_spans(station, "nurses[{index}].shifts", nurse.shifts),
-      callouts: read_callouts(station, "nurses[{index}].callouts", nurse.callouts),
-      phone: read_spans(station, "nurses[{index}].phone", nurse.phone),
-      ordered_in: read_spans(station, "nurses[{index}].ordered_in", nurse.ordered_in),
-      available: read_spans(station, "nurses[{index}].available", nurse.available),
+      shifts: read_spans(time_zone, "nurses[{index}].shifts", nurse.shifts),
+      callouts: read_callouts(time_zone, "nurses[{index}].callouts", nurse.callouts),
+      phone: read_spans(time_zone, "nurses[{index}].phone", nurse.phone),
+      ordered_in: read_spans(time_zone, "nurses[{index}].ordered_in", nurse.ordered_in),
+      available: read_spans(time_zone, "nurses[{index}].available", nurse.available),
     })
   }
 
   Station {
-    zone: station,
+    zone: time_zone,
     roster: Roster { agreement: document.agreement, nurses, clinic: sessions },
   }
 }
 
-fn read_spans(station: Zone, place: Str, entries: [Times]) -> List<Span> {
+fn read_spans(time_zone: Zone, place: Str, entries: [Times]) -> List<Span> {
   var spans = List<Span>()
   for index, times in entries {
-    spans.push(read_span(station, "{place}[{index}]", times.from, times.to))
+    spans.push(read_span(time_zone, "{place}[{index}]", times.from, times.to))
   }
 
   spans
 }
 
-fn read_callouts(station: Zone, place: Str, entries: [Callout]) -> List<roster.Callout> {
+fn read_callouts(time_zone: Zone, place: Str, entries: [Callout]) -> List<roster.Callout> {
   var callouts = List<roster.Callout>()
   for index, entry in entries {
-    span = read_span(station, "{place}[{index}]", entry.from, entry.to)
+    span = read_span(time_zone, "{place}[{index}]", entry.from, entry.to)
     callouts.push(roster.Callout { span, minimum_minutes: entry.minimum_minutes })
   }
 
   callouts
 }
 
-fn read_span(station: Zone, place: Str, from_text: Str, to_text: Str) -> Span {
-  from = read_time(station, "{place}.from", from_text)
-  to = read_time(station, "{place}.to", to_text)
+fn read_span(time_zone: Zone, place: Str, from_text: Str, to_text: Str) -> Span {
+  from = read_time(time_zone, "{place}.from", from_text)
+  to = read_time(time_zone, "{place}.to", to_text)
   if to <= from {
     fail Mistake { message: "{place}: must end after it begins" }
   }
@@ -100,8 +100,8 @@ fn read_span(station: Zone, place: Str, from_text: Str, to_text: Str) -> Span {
   Span { from, to }
 }
 
-fn read_time(station: Zone, place: Str, text: Str) -> timeline.Minute {
-  wall_clock.read(station, text) catch e {
+fn read_time(time_zone: Zone, place: Str, text: Str) -> timeline.Minute {
+  wall_clock.read(time_zone, text) catch e {
     fail Mistake { message: "{place}: {json.quote(text)} {e.text()}" }
   }
 }

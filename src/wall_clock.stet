@@ -27,21 +27,25 @@ pub BadTime is Shown {
 }
 
 // Either guess at a time in a clock change could move an hour's pay or rest, so it's refused.
-pub fn read(station: Zone, text: Str) -> Minute {
+pub fn read(time_zone: Zone, text: Str) -> Minute {
   // The parser would take a date alone for midnight.
   if not text.has(':') { fail BadTime.unreadable }
   parsed = zone.parse_iso8601(text) else fail BadTime.unreadable
   if has_seconds(text) { fail BadTime.has_seconds }
-  moment = match parsed.moment_in(station) {
+  moment = match parsed.moment_in(time_zone) {
     :unique(moment) => moment
-    :ambiguous(first, second) =>
-      fail BadTime.repeated(station.format(with_offset, first), station.format(with_offset, second))
+    :ambiguous(first, second) => fail BadTime.repeated(
+      time_zone.format(with_offset, first),
+      time_zone.format(with_offset, second),
+    )
     :skipped(_, _) => fail BadTime.skipped
   }
 
   // Another season's or station's offset would move the time. Only Z plainly means another clock.
   is_utc = text.upper_ascii().ends_with("Z")
-  if parsed.offset is some(offset) and offset != station.offset_at(moment).seconds and not is_utc {
+  if parsed.offset is some(offset)
+      and offset != time_zone.offset_at(moment).seconds
+      and not is_utc {
     fail BadTime.wrong_offset
   }
 
@@ -58,23 +62,23 @@ fn has_seconds(text: Str) -> Bool {
   digits.size > 4 and digits[4..].any(digit => digit != '0')
 }
 
-pub fn show(station: Zone, minute: Minute) -> Text {
-  "{date(station, minute)} {time_of_day(station, minute)}"
+pub fn show(time_zone: Zone, minute: Minute) -> Text {
+  "{date(time_zone, minute)} {time_of_day(time_zone, minute)}"
 }
 
 // The end's date is left out if it's the same as the start's.
-pub fn show_span(station: Zone, span: Span) -> Text {
-  is_one_day = date(station, span.from) == date(station, span.to)
-  end = if is_one_day { time_of_day(station, span.to) } else { show(station, span.to) }
-  "{show(station, span.from)} to {end}"
+pub fn show_span(time_zone: Zone, span: Span) -> Text {
+  is_one_day = date(time_zone, span.from) == date(time_zone, span.to)
+  end = if is_one_day { time_of_day(time_zone, span.to) } else { show(time_zone, span.to) }
+  "{show(time_zone, span.from)} to {end}"
 }
 
-fn date(station: Zone, minute: Minute) -> Text {
-  station.format("%F", Moment.from_seconds(minute * 60))
+fn date(time_zone: Zone, minute: Minute) -> Text {
+  time_zone.format("%F", Moment.from_seconds(minute * 60))
 }
 
-fn time_of_day(station: Zone, minute: Minute) -> Text {
+fn time_of_day(time_zone: Zone, minute: Minute) -> Text {
   moment = Moment.from_seconds(minute * 60)
-  is_repeated = station.to_moment(station.to_local(moment)) is :ambiguous(_, _)
-  station.format(if is_repeated { with_offset } else { "%H:%M" }, moment)
+  is_repeated = time_zone.to_moment(time_zone.to_local(moment)) is :ambiguous(_, _)
+  time_zone.format(if is_repeated { with_offset } else { "%H:%M" }, moment)
 }

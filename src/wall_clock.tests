@@ -62,7 +62,7 @@ test "a time that's shown reads back" (minute: u32) {
 }
 
 // These lie on both sides of UTC. One has no clock changes, and one is off by half an hour.
-const stations: List<Text> = [
+const time_zones: List<Text> = [
   "America/Nome",
   "America/Cambridge_Bay",
   "America/Iqaluit",
@@ -74,25 +74,25 @@ const stations: List<Text> = [
 ]
 
 test "with or without an offset, a time is only ever read as what the station's clock shows" {
-  station = tzdata.load(each(stations)) else panic("that's a zone")
+  time_zone = tzdata.load(each(time_zones)) else panic("that's a zone")
   day = each("2025-01-08", "2025-03-09", "2025-03-30", "2025-07-01", "2025-10-26", "2025-11-02")
   wall = "{day} {each("01:30", "02:30", "23:30")}"
 
   // Offsets are whole half hours, so these are all the minutes at which the clock shows that.
   var shown_at = List<Minute>(), read_as = List<Minute>()
   for offset in -14 * 60..=14 * 60 by 30 {
-    minute = read(station, "{wall}Z") - offset
-    if station.format("%F %R", Moment.from_seconds(minute * 60)) == wall { shown_at.push(minute) }
+    minute = read(time_zone, "{wall}Z") - offset
+    if time_zone.format("%F %R", Moment.from_seconds(minute * 60)) == wall { shown_at.push(minute) }
 
     sign = if offset < 0 { "-" } else { "+" }
     text = "{wall}{sign}{(offset.abs() / 60).zero_pad(2)}:{(offset.abs() % 60).zero_pad(2)}"
-    read_as.push(read(station, text) catch _ { continue })
+    read_as.push(read(time_zone, text) catch _ { continue })
   }
 
   expect read_as == shown_at
   if shown_at is [only] {
-    expect read(station, wall) == only
+    expect read(time_zone, wall) == only
   } else {
-    expect read(station, wall) fails _
+    expect read(time_zone, wall) fails _
   }
 }

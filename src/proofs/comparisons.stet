@@ -1,4 +1,4 @@
-// What the proof that the order of callouts changes no pay needs. `a` is the outcome for the nurse
+// What the proof that shuffling callouts changes no pay needs. `a` is the outcome for the nurse
 // `one`, and `b` is for `other`.
 part of callouts
 
@@ -48,7 +48,7 @@ proof fn same_minimums(
   require a.groups_calls(agreement, one), b.groups_calls(agreement, other)
   claim have_same_minimums(a.groups, b.groups)
 
-  calls.order_is_ignored(b.groups, calls_of(agreement, other), calls_of(agreement, one))
+  calls.shuffling_is_ignored(b.groups, calls_of(agreement, other), calls_of(agreement, one))
   calls.open_alike(a.groups, b.groups, calls_of(agreement, one), Int.max_value())
 }
 
