@@ -1,5 +1,5 @@
 // The library's entry point. `assess` applies every rule to a roster, and uses no ports.
-part promises, comparisons, proofs/comparisons
+part promises, comparisons, proofs/callouts, proofs/shuffled_callouts
 
 import ./calls { Call }
 import ./clinic
@@ -181,17 +181,6 @@ fn group_calls(agreement: Agreement, nurse: Nurse, no_minimum: Timeline) -> List
   })
 
   calls.group(callouts + phone, no_minimum)
-}
-
-proof fn minimums_fit_calendar(agreement: Agreement, nurse: Nurse, groups: [calls.Group]) {
-  require agreement.has_room_for(nurse), calls.open_when_due(groups, calls_of(agreement, nurse))
-  require every group in groups {
-    group.minimum_minutes == 0 or group.has_whole_minimum(calls_of(agreement, nurse))
-  }
-
-  claim every group in groups {
-    calendar.from <= group.start and group.start + group.minimum_minutes <= calendar.to
-  }
 }
 
 fn minimums_of(groups: [calls.Group], kind: calls.Kind) -> Timeline {

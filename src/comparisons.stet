@@ -1,4 +1,5 @@
-// The rules that compare two assessments of a nurse. They're numbered as in NOTES.md.
+// The rules that compare two assessments of a nurse. They're numbered as in NOTES.md. Their lemmas
+// are in proofs/shuffled_callouts.stet and proofs/tired_orders.stet.
 part of callouts
 
 // Rule 12. Whatever minimums the callouts give, the nurse has the same rest, return times and
