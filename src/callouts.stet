@@ -133,14 +133,11 @@ fn assess_nurse(agreement: Agreement, nurse: Nurse) -> NurseOutcome {
   owed = pay.price(nurse.hourly_wage, rates, time) else fail Problem.pay_too_large(nurse.name)
 
   mornings = rest.mornings(agreement.rest, shifts, work, recovery)
+  spec merged = rest.Workload.of(shifts, work, ordered_in)
   proof rest.only_minutes_matter(
     agreement.rest,
-    shifts,
-    nurse.shifts,
-    work,
-    work_of(agreement, nurse),
-    ordered_in,
-    nurse.ordered_in,
+    merged,
+    workload_of(agreement, nurse),
     recovery,
     mornings,
   )

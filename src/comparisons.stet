@@ -39,15 +39,11 @@ pub proof fn judging_orders_changes_no_shift(
   recovery: rest.Recovery,
   mornings: [rest.Morning],
 ) {
+  spec load = workload_of(agreement, nurse)
+
   require can_assess(agreement, nurse)
-  require rest.is_judged_rightly(
-    agreement.rest,
-    nurse.shifts,
-    work_of(agreement, nurse),
-    [],
-    recovery,
-    mornings,
-  )
+  require rest.is_judged_rightly(agreement.rest, load.without_judging_orders(), recovery, mornings)
+
   claim if assess_nurse(agreement, nurse) returns found {
     rest.protect_same_shifts(nurse.shifts, found.recovery, recovery)
       and rest.give_same_verdicts(found.mornings, mornings)
@@ -55,14 +51,7 @@ pub proof fn judging_orders_changes_no_shift(
 
   if assess_nurse(agreement, nurse) returns found {
     rest.orders_change_no_shift(
-      agreement.rest,
-      nurse.shifts,
-      work_of(agreement, nurse),
-      nurse.ordered_in,
-      found.recovery,
-      found.mornings,
-      recovery,
-      mornings,
+      agreement.rest, load, found.recovery, found.mornings, recovery, mornings,
     )
   }
 }

@@ -23,6 +23,10 @@ spec fn work_of(agreement: Agreement, nurse: Nurse) -> [Span] {
   if agreement.rest.phone_is_work { in_person + nurse.phone } else { in_person }
 }
 
+spec fn workload_of(agreement: Agreement, nurse: Nurse) -> rest.Workload {
+  rest.Workload { shifts: nurse.shifts, work: work_of(agreement, nurse), orders: nurse.ordered_in }
+}
+
 // A call's minimum is the agreement's, unless it's a callout that gives its own.
 spec fn calls_of(agreement: Agreement, nurse: Nurse) -> [Call] {
   callouts = nurse.callouts.map(callout => Call {
@@ -147,7 +151,7 @@ spec fn NurseOutcome.pays_higher_rate(self, agreement: Agreement, nurse: Nurse) 
     and every minute: Minute {
       is_working = covers(work, minute) or @in_clinic.holds(minute)
       is_ordered_in_tired =
-        rest.starts_order_tired(agreement.rest, nurse.shifts, work, nurse.ordered_in, minute)
+        rest.starts_order_tired(agreement.rest, workload_of(agreement, nurse), minute)
       higher.holds(minute) == @recovery.unrested.holds(minute)
         and (if is_working and @recovery.required.holds(minute) { higher.holds(minute) })
         and (if is_ordered_in_tired { higher.holds(minute) })
@@ -157,14 +161,7 @@ spec fn NurseOutcome.pays_higher_rate(self, agreement: Agreement, nurse: Nurse) 
 
 // Rule 4. This also settles which minutes are required rest or unrested work, for the other rules.
 spec fn NurseOutcome.protects_rest(self, agreement: Agreement, nurse: Nurse) -> Bool {
-  rest.is_judged_rightly(
-    agreement.rest,
-    nurse.shifts,
-    work_of(agreement, nurse),
-    nurse.ordered_in,
-    @recovery,
-    @mornings,
-  )
+  rest.is_judged_rightly(agreement.rest, workload_of(agreement, nurse), @recovery, @mornings)
 }
 
 // Rule 6. A nurse who is on shift or ordered in staffs the clinic, unless they're resting or on a

@@ -137,9 +137,9 @@ fn tired_order_starts(
   work: Timeline,
   orders: Timeline,
 ) -> Timeline {
+  spec load = Workload.of(shifts, work, orders)
   claim every minute: Minute {
-    result.holds(minute)
-      == starts_order_tired(rules, shifts.spans, work.spans, orders.spans, minute)
+    result.holds(minute) == starts_order_tired(rules, load, minute)
   }
 
   // A rest that began in one of these minutes would be cut short. They're found just once, since a
@@ -156,14 +156,11 @@ fn tired_order_starts(
   var starts = List<Span>()
   for index, order in orders.spans {
     invariant every start in starts {
-      start.to == start.from + 1
-        and starts_order_tired(rules, shifts.spans, work.spans, orders.spans, start.from)
+      start.to == start.from + 1 and starts_order_tired(rules, load, start.from)
     }
 
     invariant every done in orders.spans[..index] {
-      if starts_order_tired(rules, shifts.spans, work.spans, orders.spans, done.from) {
-        covers(starts, done.from)
-      }
+      if starts_order_tired(rules, load, done.from) { covers(starts, done.from) }
     }
 
     prove if index > 0 { orders.holds(orders.spans[index - 1].to - 1) }
@@ -190,8 +187,9 @@ pub fn recover(rules: Rules, shifts: Timeline, work: Timeline, orders: Timeline)
     if orders.holds(minute) { work.holds(minute) }
   }
 
-  claim result.requires_what_is_owed(rules, shifts.spans, work.spans, orders.spans)
-  claim result.marks_what_is_unrested(rules, shifts.spans, work.spans, orders.spans)
+  spec load = Workload.of(shifts, work, orders)
+  claim result.requires_what_is_owed(rules, load)
+  claim result.marks_what_is_unrested(rules, load)
   claim result.ends_with_whole_rests(rules, work.spans)
   claim result.expects_nobody_tired(rules, shifts.spans, work.spans)
 
@@ -313,7 +311,7 @@ pub fn recover(rules: Rules, shifts: Timeline, work: Timeline, orders: Timeline)
     rules, shifts, work, orders, too_late, tired_orders, recovery.required,
   )
   prove every rest in required {
-    is_owed_rest(rules, shifts.spans, work.spans, orders.spans, recovery.required.spans, rest.from)
+    is_owed_rest(rules, load, recovery.required.spans, rest.from)
   }
 
   prove every run in work.spans {
@@ -322,8 +320,8 @@ pub fn recover(rules: Rules, shifts: Timeline, work: Timeline, orders: Timeline)
     }
   }
 
-  proof protection_ends_with_whole_rests(rules, shifts, work, orders, recovery)
-  proof nobody_is_expected_tired(rules, shifts, work, orders, recovery)
+  proof protection_ends_with_whole_rests(rules, load, recovery)
+  proof nobody_is_expected_tired(rules, load, recovery)
   recovery
 }
 

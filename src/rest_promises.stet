@@ -1,7 +1,16 @@
-// What the rules about rest mean, minute by minute. `work` is all the work that breaks rest, apart
-// from the shifts, and `orders` is the part of it that's ordered in. Nothing here calls the code
-// that it judges.
+// What the rules about rest mean, minute by minute. Nothing here calls the code that it judges.
 part of rest
+
+// One nurse's time. `work` is all the work that breaks rest, apart from the shifts, and `orders` is
+// the part of it that's ordered in. The spans may overlap, and needn't be sorted.
+pub spec data Workload { shifts: List<Span>, work: List<Span>, orders: List<Span> }
+
+pub spec fn Workload.of(shifts: Timeline, work: Timeline, orders: Timeline) -> Workload {
+  Workload { shifts: shifts.spans, work: work.spans, orders: orders.spans }
+}
+
+// The same time, with no order to judge. What was ordered in still counts as work.
+pub spec fn Workload.without_judging_orders(self) -> Workload { Workload { ..self, orders: [] } }
 
 // One shift ends at `from`, and the next begins at `to`, less than a whole rest later.
 pub spec fn is_short_gap(rules: Rules, shifts: [Span], from: Int, to: Int) -> Bool {
@@ -43,16 +52,10 @@ pub spec fn is_tired_off_shift(rules: Rules, shifts: [Span], work: [Span], minut
 }
 
 // An order begins the nurse's day at this minute, after too little rest.
-pub spec fn starts_order_tired(
-  rules: Rules,
-  shifts: [Span],
-  work: [Span],
-  orders: [Span],
-  minute: Int,
-) -> Bool {
-  covers(orders, minute)
-    and covers_none(orders, minute - rules.minutes, minute)
-    and is_tired_off_shift(rules, shifts, work, minute)
+pub spec fn starts_order_tired(rules: Rules, load: Workload, minute: Int) -> Bool {
+  covers(load.orders, minute)
+    and covers_none(load.orders, minute - rules.minutes, minute)
+    and is_tired_off_shift(rules, load.shifts, load.work, minute)
 }
 
 // The next day starts without enough rest, and a whole rest no longer fits after this minute.
@@ -64,55 +67,42 @@ pub spec fn is_too_late(rules: Rules, shifts: [Span], work: [Span], minute: Int)
 
 // The nurse is released now, from work that came too late to recover, met required rest or took in
 // an order that began their day tired.
-pub spec fn is_owed_rest(
-  rules: Rules,
-  shifts: [Span],
-  work: [Span],
-  orders: [Span],
-  required: [Span],
-  release: Int,
-) -> Bool {
-  not covers(work, release) and any worked: Minute {
+pub spec fn is_owed_rest(rules: Rules, load: Workload, required: [Span], release: Int) -> Bool {
+  not covers(load.work, release) and any worked: Minute {
     worked < release
-      and covers_all(work, worked, release)
-      and (is_too_late(rules, shifts, work, worked)
+      and covers_all(load.work, worked, release)
+      and (is_too_late(rules, load.shifts, load.work, worked)
         or covers(required, worked)
-        or starts_order_tired(rules, shifts, work, orders, worked))
+        or starts_order_tired(rules, load, worked))
   }
 }
 
 // Rest is required for a whole rest after each such release, and at no other time. This looks only
 // at earlier required minutes, so just one answer meets it.
-pub spec fn Recovery.requires_what_is_owed(
-  self,
-  rules: Rules,
-  shifts: [Span],
-  work: [Span],
-  orders: [Span],
-) -> Bool {
+pub spec fn Recovery.requires_what_is_owed(self, rules: Rules, load: Workload) -> Bool {
   every minute: Minute {
     @required.holds(minute) == any release in minute - rules.minutes + 1..=minute {
-      is_owed_rest(rules, shifts, work, orders, @required.spans, release)
+      is_owed_rest(rules, load, @required.spans, release)
     }
   }
 }
 
 // Work is unrested from when it meets required rest, runs on into a day that starts without
 // enough, or begins such a day with an order, until the release. No other work is.
-pub spec fn Recovery.marks_what_is_unrested(
-  self,
-  rules: Rules,
-  shifts: [Span],
-  work: [Span],
-  orders: [Span],
-) -> Bool {
+pub spec fn Recovery.marks_what_is_unrested(self, rules: Rules, load: Workload) -> Bool {
   every minute: Minute {
-    runs_into_day = covers(work, minute - 1) and starts_tired(rules, shifts, work, minute)
-    begins_day = starts_order_tired(rules, shifts, work, orders, minute)
+    runs_into_day =
+      covers(load.work, minute - 1) and starts_tired(rules, load.shifts, load.work, minute)
+    begins_day = starts_order_tired(rules, load, minute)
     @unrested.holds(minute)
-      == (covers(work, minute)
+      == (covers(load.work, minute)
         and (@required.holds(minute) or runs_into_day or begins_day or @unrested.holds(minute - 1)))
   }
+}
+
+// These two settle, of every minute, whether it's required rest and whether it's unrested work.
+pub spec fn Recovery.follows(self, rules: Rules, load: Workload) -> Bool {
+  @requires_what_is_owed(rules, load) and @marks_what_is_unrested(rules, load)
 }
 
 pub spec fn Recovery.protects(self, minute: Int) -> Bool {
@@ -192,18 +182,15 @@ pub spec fn lists_every_day(rules: Rules, shifts: [Span], listed: [Morning]) -> 
 
 pub spec fn is_judged_rightly(
   rules: Rules,
-  shifts: [Span],
-  work: [Span],
-  orders: [Span],
+  load: Workload,
   recovery: Recovery,
   listed: [Morning],
 ) -> Bool {
-  recovery.requires_what_is_owed(rules, shifts, work, orders)
-    and recovery.marks_what_is_unrested(rules, shifts, work, orders)
-    and recovery.ends_with_whole_rests(rules, work)
-    and recovery.expects_nobody_tired(rules, shifts, work)
-    and lists_every_day(rules, shifts, listed)
-    and every morning in listed { morning.is_right(rules, shifts, work, recovery) }
+  recovery.follows(rules, load)
+    and recovery.ends_with_whole_rests(rules, load.work)
+    and recovery.expects_nobody_tired(rules, load.shifts, load.work)
+    and lists_every_day(rules, load.shifts, listed)
+    and every morning in listed { morning.is_right(rules, load.shifts, load.work, recovery) }
 }
 
 pub spec fn protect_same_shifts(shifts: [Span], one: Recovery, other: Recovery) -> Bool {

@@ -35,9 +35,10 @@ proof fn releases_are_ends_of_runs(
   tired_orders: Timeline,
   required: Timeline,
 ) {
+  spec load = Workload.of(shifts, work, orders)
+
   require every minute: Minute {
-    tired_orders.holds(minute)
-      == starts_order_tired(rules, shifts.spans, work.spans, orders.spans, minute)
+    tired_orders.holds(minute) == starts_order_tired(rules, load, minute)
   }
 
   require every minute: Minute {
@@ -46,12 +47,12 @@ proof fn releases_are_ends_of_runs(
 
   claim every run in work.spans {
     if meets(too_late.spans, run) or meets(tired_orders.spans, run) or required.holds(run.from) {
-      is_owed_rest(rules, shifts.spans, work.spans, orders.spans, required.spans, run.to)
+      is_owed_rest(rules, load, required.spans, run.to)
     }
   }
 
   claim every release: Minute {
-    if is_owed_rest(rules, shifts.spans, work.spans, orders.spans, required.spans, release) {
+    if is_owed_rest(rules, load, required.spans, release) {
       any run in work.spans {
         run.to == release
           and (meets(too_late.spans, run)
@@ -64,51 +65,49 @@ proof fn releases_are_ends_of_runs(
   }
 }
 
+proof fn work_has_an_end(work: [Span], from: Int, to: Int) {
+  require from <= to, covers(work, from)
+  decreases to - from
+  claim covers_all(work, from, to + 1) or any release in from + 1..=to {
+    covers_all(work, from, release) and not covers(work, release)
+  }
+
+  if from < to { work_has_an_end(work, from, to - 1) }
+}
+
 proof fn work_is_followed_by_rest(
   rules: Rules,
-  shifts: Timeline,
-  work: Timeline,
-  orders: Timeline,
+  load: Workload,
   recovery: Recovery,
   worked: Int,
   later: Minute,
 ) {
-  require recovery.requires_what_is_owed(rules, shifts.spans, work.spans, orders.spans)
-  require work.holds(worked), worked < later <= worked + rules.minutes
-  require is_too_late(rules, shifts.spans, work.spans, worked) or recovery.required.holds(worked)
-  claim recovery.required.holds(later) or (work.holds(later - 1) and work.holds(later))
+  require recovery.requires_what_is_owed(rules, load)
+  require covers(load.work, worked), worked < later <= worked + rules.minutes
+  require is_too_late(rules, load.shifts, load.work, worked) or recovery.required.holds(worked)
+  claim recovery.required.holds(later)
+    or (covers(load.work, later - 1) and covers(load.work, later))
 
-  if work.spans.first_where(run => run.from <= worked < run.to) is some(run) {
-    prove not work.holds(run.to) and covers_all(work.spans, worked, run.to)
-  }
+  work_has_an_end(load.work, worked, later)
 }
 
-proof fn protection_ends_with_whole_rests(
-  rules: Rules,
-  shifts: Timeline,
-  work: Timeline,
-  orders: Timeline,
-  recovery: Recovery,
-) {
-  require recovery.requires_what_is_owed(rules, shifts.spans, work.spans, orders.spans)
-  require recovery.marks_what_is_unrested(rules, shifts.spans, work.spans, orders.spans)
+proof fn protection_ends_with_whole_rests(rules: Rules, load: Workload, recovery: Recovery) {
+  require recovery.follows(rules, load)
   require every minute: Minute {
     if recovery.unrested.holds(minute - 1) { recovery.protects(minute) }
   }
 
-  claim recovery.ends_with_whole_rests(rules, work.spans)
+  claim recovery.ends_with_whole_rests(rules, load.work)
 
   prove every end: Minute {
     if recovery.protects(end - 1) and not recovery.protects(end) {
-      recovery.completes_rest(rules, work.spans, end)
+      recovery.completes_rest(rules, load.work, end)
     }
   } by {
     // The last release was a whole rest ago, and any work since would have begun another.
     spec release = end - rules.minutes
-    prove every minute in release..end { not work.holds(minute) } by {
-      if work.holds(minute) {
-        work_is_followed_by_rest(rules, shifts, work, orders, recovery, minute, end)
-      }
+    prove every minute in release..end { not covers(load.work, minute) } by {
+      if covers(load.work, minute) { work_is_followed_by_rest(rules, load, recovery, minute, end) }
     }
   }
 }
@@ -121,39 +120,33 @@ proof fn protection_has_an_end(recovery: Recovery, from: Int, to: Int) {
   if not recovery.protects(to - 1) { protection_has_an_end(recovery, from, to - 1) }
 }
 
-proof fn nobody_is_expected_tired(
-  rules: Rules,
-  shifts: Timeline,
-  work: Timeline,
-  orders: Timeline,
-  recovery: Recovery,
-) {
-  require recovery.requires_what_is_owed(rules, shifts.spans, work.spans, orders.spans)
-  require recovery.marks_what_is_unrested(rules, shifts.spans, work.spans, orders.spans)
-  require recovery.ends_with_whole_rests(rules, work.spans)
-  claim recovery.expects_nobody_tired(rules, shifts.spans, work.spans)
+proof fn nobody_is_expected_tired(rules: Rules, load: Workload, recovery: Recovery) {
+  require recovery.follows(rules, load), recovery.ends_with_whole_rests(rules, load.work)
+  claim recovery.expects_nobody_tired(rules, load.shifts, load.work)
 
   prove every day: Minute {
-    if starts_tired(rules, shifts.spans, work.spans, day)
-        and was_called(rules, shifts.spans, work.spans, day) {
+    if starts_tired(rules, load.shifts, load.work, day)
+        and was_called(rules, load.shifts, load.work, day) {
       recovery.protects(day)
     }
   } by {
     // If no call came this late, a whole rest would have followed the last one.
-    prove not covers_none(shifts.spans, day - rules.minutes, day)
-      or not covers_none(work.spans, day - rules.minutes, day - rules.minutes + rules.minutes)
+    prove not covers_none(load.shifts, day - rules.minutes, day)
+      or not covers_none(load.work, day - rules.minutes, day - rules.minutes + rules.minutes)
 
     prove every worked in day - rules.minutes..day {
-      if work.holds(worked) and covers_none(shifts.spans, worked, day) { recovery.protects(day) }
+      if covers(load.work, worked) and covers_none(load.shifts, worked, day) {
+        recovery.protects(day)
+      }
     } by {
-      work_is_followed_by_rest(rules, shifts, work, orders, recovery, worked, day)
+      work_is_followed_by_rest(rules, load, recovery, worked, day)
     }
   }
 
   prove every day: Minute {
     every expected: Minute {
       if day <= expected and recovery.protects(day) and not recovery.protects(expected) {
-        any end in day + 1..=expected { recovery.completes_rest(rules, work.spans, end) }
+        any end in day + 1..=expected { recovery.completes_rest(rules, load.work, end) }
       }
     }
   } by {
@@ -161,62 +154,58 @@ proof fn nobody_is_expected_tired(
   }
 }
 
-// What's true of the timelines is true of the roster's own spans, which may overlap or be out of
-// order.
+spec fn have_same_minutes(one: [Span], other: [Span]) -> Bool {
+  every minute: Minute { covers(one, minute) == covers(other, minute) }
+}
+
+// What's true of the `merged` spans that the code works with is true of those that were `given`.
 pub proof fn only_minutes_matter(
   rules: Rules,
-  shifts: Timeline,
-  given_shifts: [Span],
-  work: Timeline,
-  given_work: [Span],
-  orders: Timeline,
-  given_orders: [Span],
+  merged: Workload,
+  given: Workload,
   recovery: Recovery,
   listed: [Morning],
 ) {
-  require every minute: Minute { shifts.holds(minute) == covers(given_shifts, minute) }
-  require every minute: Minute { work.holds(minute) == covers(given_work, minute) }
-  require every minute: Minute { orders.holds(minute) == covers(given_orders, minute) }
-  require is_judged_rightly(rules, shifts.spans, work.spans, orders.spans, recovery, listed)
-  claim is_judged_rightly(rules, given_shifts, given_work, given_orders, recovery, listed)
+  require have_same_minutes(merged.shifts, given.shifts)
+  require have_same_minutes(merged.work, given.work)
+  require have_same_minutes(merged.orders, given.orders)
+  require is_judged_rightly(rules, merged, recovery, listed)
+  claim is_judged_rightly(rules, given, recovery, listed)
 
   prove every day: Minute {
-    starts_day(rules, shifts.spans, day) == starts_day(rules, given_shifts, day)
-  }
-
-  prove every day: Minute {
-    was_called(rules, shifts.spans, work.spans, day)
-      == was_called(rules, given_shifts, given_work, day)
+    starts_day(rules, merged.shifts, day) == starts_day(rules, given.shifts, day)
   }
 
   prove every day: Minute {
-    has_rest(rules, shifts.spans, work.spans, day, rules.minutes)
-      == has_rest(rules, given_shifts, given_work, day, rules.minutes)
+    was_called(rules, merged.shifts, merged.work, day)
+      == was_called(rules, given.shifts, given.work, day)
+  }
+
+  prove every day: Minute {
+    has_rest(rules, merged.shifts, merged.work, day, rules.minutes)
+      == has_rest(rules, given.shifts, given.work, day, rules.minutes)
   }
 
   prove every minute: Minute {
-    is_too_late(rules, shifts.spans, work.spans, minute)
-      == is_too_late(rules, given_shifts, given_work, minute)
+    is_too_late(rules, merged.shifts, merged.work, minute)
+      == is_too_late(rules, given.shifts, given.work, minute)
   }
 
   prove every minute: Minute {
-    starts_order_tired(rules, shifts.spans, work.spans, orders.spans, minute)
-      == starts_order_tired(rules, given_shifts, given_work, given_orders, minute)
+    starts_order_tired(rules, merged, minute) == starts_order_tired(rules, given, minute)
   }
 
   prove every minute: Minute {
-    is_owed_rest(rules, shifts.spans, work.spans, orders.spans, recovery.required.spans, minute)
-      == is_owed_rest(
-        rules, given_shifts, given_work, given_orders, recovery.required.spans, minute,
-      )
+    is_owed_rest(rules, merged, recovery.required.spans, minute)
+      == is_owed_rest(rules, given, recovery.required.spans, minute)
   }
 
-  prove every morning in listed { morning.is_right(rules, given_shifts, given_work, recovery) } by {
-    prove morning.is_right(rules, shifts.spans, work.spans, recovery)
+  prove every morning in listed { morning.is_right(rules, given.shifts, given.work, recovery) } by {
+    prove morning.is_right(rules, merged.shifts, merged.work, recovery)
     prove not has_rest(
       rules,
-      given_shifts,
-      given_work,
+      given.shifts,
+      given.work,
       morning.shift_starts,
       morning.longest_rest + 1,
     )
