@@ -188,40 +188,9 @@ pub fn recover(rules: Rules, shifts: Timeline, work: Timeline, orders: Timeline)
   }
 
   spec load = Workload.of(shifts, work, orders)
-  claim result.requires_what_is_owed(rules, load)
-  claim result.marks_what_is_unrested(rules, load)
+  claim result.follows(rules, load)
   claim result.ends_with_whole_rests(rules, work.spans)
   claim result.expects_nobody_tired(rules, shifts.spans, work.spans)
-
-  // Work that meets required rest is unrested for every minute until the release.
-  claim every run in work.spans {
-    every minute: Minute {
-      if run.has(minute) and result.required.holds(minute) {
-        every worked in run.from..run.to { result.unrested.holds(worked) }
-      }
-    }
-  }
-
-  // After unrested work, the whole rest is owed again from the release.
-  claim every run in work.spans {
-    if result.unrested.holds(run.to - 1) {
-      every minute: Minute {
-        if run.to <= minute < run.to + rules.minutes { result.required.holds(minute) }
-      }
-    }
-  }
-
-  // Unrested work stays so for as long as it goes on.
-  claim every minute: Minute {
-    if result.unrested.holds(minute) and work.holds(minute + 1) {
-      result.unrested.holds(minute + 1)
-    }
-  }
-
-  // Only minutes that were worked are unrested.
-  claim every minute: Minute {
-    if result.unrested.holds(minute) { work.holds(minute) }
-  }
 
   too_late = too_late_to_recover(rules, shifts, work)
   tired_orders = tired_order_starts(rules, shifts, work, orders)
