@@ -1,5 +1,5 @@
 // Decides whether a nurse got enough unbroken rest, and what's owed if not.
-part rest_promises, rest_tracker, proofs/rest, proofs/tired_orders
+part rest_promises, rest_tracker, proofs/recover, proofs/rest, proofs/tired_orders
 
 import json { Json }
 import ./timeline { Minute, Minutes, Span, Timeline, covers, covers_all, covers_none }
@@ -130,7 +130,8 @@ fn too_late_to_recover(rules: Rules, shifts: Timeline, work: Timeline) -> Timeli
   Timeline.of(last_hours)
 }
 
-// The first minute of each order that begins a day after too little rest.
+// The first minute of each order that begins a day after too little rest. Each is a span of one
+// minute, so that a Timeline can find the one in a run of work without going through them all.
 fn tired_order_starts(
   rules: Rules,
   shifts: Timeline,
@@ -179,6 +180,31 @@ fn tired_order_starts(
   Timeline.of(starts)
 }
 
+// The minutes in which work leads to required rest, even if none is running.
+data Fatigue { too_late: Timeline, tired_orders: Timeline }
+
+// There are three reasons that a whole rest is owed after a run of work. Each has a time from which
+// the work is unrested, and this returns the earliest, or none if no rest is owed.
+fn unrested_from(run: Span, last_rest: Span?, fatigue: Fatigue) -> Minute? {
+  claim (result is not none)
+    == ((last_rest is some(rest) and run.from < rest.to) or fatigue.meets(run))
+
+  // 1. It interrupts required rest. Then all of it is unrested.
+  if last_rest is some(rest) and run.from < rest.to { return run.from }
+
+  // 2. It comes too late in a short night. Then it's only unrested if it runs on into the shift.
+  shift_starts = fatigue.too_late.first_run_in(run)?.to
+
+  // 3. It takes in an order that begins a tired day. A call that led into the order isn't unrested.
+  order_starts = fatigue.tired_orders.first_run_in(run)?.from
+
+  earliest(shift_starts, order_starts)
+}
+
+fn earliest(one: Minute?, other: Minute?) -> Minute? {
+  if one is some(a) and other is some(b) { min(a, b) } else { one else other }
+}
+
 // `work` is all the work that breaks rest, apart from the shifts, so it includes the `orders`. The
 // nurse is released at the end of each of its runs.
 pub fn recover(rules: Rules, shifts: Timeline, work: Timeline, orders: Timeline) -> Recovery {
@@ -192,103 +218,24 @@ pub fn recover(rules: Rules, shifts: Timeline, work: Timeline, orders: Timeline)
   claim result.ends_with_whole_rests(rules, work.spans)
   claim result.expects_nobody_tired(rules, shifts.spans, work.spans)
 
-  too_late = too_late_to_recover(rules, shifts, work)
-  tired_orders = tired_order_starts(rules, shifts, work, orders)
+  fatigue = Fatigue {
+    too_late: too_late_to_recover(rules, shifts, work),
+    tired_orders: tired_order_starts(rules, shifts, work, orders),
+  }
+
   var required = List<Span>(), unrested = List<Span>()
   for at, run in work.spans {
-    invariant every rest in required {
-      rest.to == rest.from + rules.minutes and at > 0 and rest.from <= work.spans[at - 1].to
-    }
+    invariant are_rests_after(rules, work.spans[..at], fatigue, required)
+    invariant are_unrested_for_a_reason(work.spans[..at], fatigue, required, unrested)
+    invariant misses_no_reason(work.spans[..at], fatigue, required, unrested)
 
-    invariant every rest in required { rest.to <= required[required.size - 1].to }
-    invariant every span in unrested {
-      any done in work.spans[..at] { done.from <= span.from and span.to == done.to }
-    }
-
-    invariant every span in unrested {
-      any rest in required { rest.from == span.to }
-    }
-
-    invariant every done in work.spans[..at] {
-      every rest in required {
-        if rest.from < done.to and done.from < rest.to { unrested.has(done) }
-      }
-    }
-
-    invariant every done in work.spans[..at] {
-      if meets(too_late.spans, done) or meets(tired_orders.spans, done) {
-        any rest in required { rest.from == done.to }
-      }
-    }
-
-    invariant every rest in required {
-      any done in work.spans[..at] {
-        done.to == rest.from
-          and (meets(too_late.spans, done)
-            or meets(tired_orders.spans, done)
-            or covers(required, done.from))
-      }
-    }
-
-    invariant every done in work.spans[..at] {
-      every night in too_late.spans {
-        if done.from < night.to < done.to { covers(unrested, night.to) }
-      }
-    }
-
-    invariant every done in work.spans[..at] {
-      every minute in done.from..done.to {
-        if tired_orders.holds(minute) { covers(unrested, minute) }
-      }
-    }
-
-    invariant every span in unrested {
-      covers(required, span.from)
-        or tired_orders.holds(span.from)
-        or (work.holds(span.from - 1) and ends_at(too_late, span.from))
-    }
-
-    prove every night in too_late.spans {
-      too_late.holds(night.to - 1) and not too_late.holds(night.to)
-    }
-
-    // The order is unrested from its own start, even if a call led straight into it.
-    tired_order = tired_orders.overlapping(run).first()
-    if tired_order is some(start) {
-      prove tired_orders.holds(start.from) and not work.holds(run.from - 1)
-      prove run.from <= start.from
-      unrested.push(Span { from: start.from, to: run.to })
-    }
-
-    if required.last() is some(rest) and run.from < rest.to {
-      unrested.push(run)
-    } else if too_late.overlapping(run).first() is some(night) {
-      prove too_late.holds(max(night.from, run.from))
-
-      // Work that goes on into the day is unrested from the start of the shift.
-      if night.to < run.to { unrested.push(Span { from: night.to, to: run.to }) }
-    } else if tired_order is none {
-      continue
-    }
-
+    from = unrested_from(run, required.last(), fatigue) else continue
+    if run.starting_at(from) is some(span) { unrested.push(span) }
     required.push(Span { from: run.to, to: run.to + rules.minutes })
   }
 
   recovery = Recovery { required: Timeline.of(required), unrested: Timeline.of(unrested) }
-  proof too_late_ends_at_tired_days(rules, shifts, work, too_late)
-  proof releases_are_ends_of_runs(
-    rules, shifts, work, orders, too_late, tired_orders, recovery.required,
-  )
-  prove every rest in required {
-    is_owed_rest(rules, load, recovery.required.spans, rest.from)
-  }
-
-  prove every run in work.spans {
-    if meets(recovery.required.spans, run) {
-      any rest in required { rest.from == run.to }
-    }
-  }
-
+  proof runs_follow_the_rules(rules, load, fatigue, required, unrested, recovery)
   proof protection_ends_with_whole_rests(rules, load, recovery)
   proof nobody_is_expected_tired(rules, load, recovery)
   recovery

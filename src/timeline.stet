@@ -32,7 +32,7 @@ pub spec fn covers_none(spans: [Span], from: Int, to: Int) -> Bool {
 }
 
 // The spans are in order, and no two overlap or touch.
-spec fn are_apart(spans: [Span]) -> Bool {
+pub spec fn are_apart(spans: [Span]) -> Bool {
   every j in 0..spans.size {
     every i in 0..j { spans[i].to < spans[j].from }
   }
@@ -164,6 +164,18 @@ pub fn Timeline.overlapping(self, window: Span) -> [Span] {
   first = @spans.partition_point(run => run.to <= window.from)
   end = @spans.partition_point(run => run.from < window.to)
   @spans[first..end]
+}
+
+// The first run that shares a minute with `window`, uncut.
+pub fn Timeline.first_run_in(self, window: Span) -> Span? {
+  claim (result is none) == covers_none(@spans, window.from, window.to)
+  claim if result is some(run) {
+    @holds(run.from) and @holds(run.to - 1) and not @holds(run.to)
+  }
+
+  run = try @overlapping(window).first()
+  prove @holds(max(run.from, window.from))
+  run
 }
 
 // The earliest time from which the rest of `window` has no minute in this set.
