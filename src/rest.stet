@@ -56,15 +56,55 @@ pub fn short_gap(rules: Rules, shifts: [Span]) -> Span? {
   none
 }
 
-// The time before a working day in which rest counts. The day begins where the span ends.
+// Whether this is all the time before a working day in which rest counts.
+spec fn is_rest_window(rules: Rules, shifts: [Span], window: Span) -> Bool {
+  day = window.to
+  starts_day(rules, shifts, day)
+    and day - rules.window_minutes <= window.from
+    and covers_none(shifts, window.from, day)
+    and (window.from == day - rules.window_minutes or covers(shifts, window.from - 1))
+}
+
+// One for each working day, which begins where its window ends.
+fn rest_windows(rules: Rules, shifts: Timeline) -> List<Span> {
+  claim every window in result { is_rest_window(rules, shifts.spans, window) }
+  claim every day: Minute {
+    if starts_day(rules, shifts.spans, day) {
+      any window in result { window.to == day }
+    }
+  }
+
+  claim every i in 1..result.size { result[i - 1].to < result[i].to }
+
+  var windows = List<Span>()
+  for index, shift in shifts.spans {
+    invariant every window in windows { index > 0 and window.to <= shifts.spans[index - 1].from }
+    invariant every done in shifts.spans[..index] {
+      if starts_day(rules, shifts.spans, done.from) {
+        any window in windows { window.to == done.from }
+      }
+    }
+
+    var from = shift.from - rules.window_minutes
+    if index > 0 {
+      last_shift_ended = shifts.spans[index - 1].to
+      prove shifts.holds(last_shift_ended - 1)
+      if shift.from - last_shift_ended <= (rules.break_minutes else 0) { continue }
+      from = max(from, last_shift_ended)
+    }
+
+    windows.push(Span { from, to: shift.from })
+  }
+
+  windows
+}
+
+// A rest window, and the longest rest that the work leaves in it.
 data Night { span: Span, longest_rest: Minutes }
 
 spec fn Night.is_right(self, rules: Rules, shifts: [Span], work: [Span]) -> Bool {
   day = @span.to
-  starts_day(rules, shifts, day)
-    and day - rules.window_minutes <= @span.from
-    and covers_none(shifts, @span.from, day)
-    and (@span.from == day - rules.window_minutes or covers(shifts, @span.from - 1))
+  is_rest_window(rules, shifts, @span)
     and has_rest(rules, shifts, work, day, @longest_rest)
     and not has_rest(rules, shifts, work, day, @longest_rest + 1)
     and starts_tired(rules, shifts, work, day) == (@longest_rest < rules.minutes)
@@ -80,28 +120,7 @@ fn nights(rules: Rules, shifts: Timeline, work: Timeline) -> List<Night> {
 
   claim every i in 1..result.size { result[i - 1].span.to < result[i].span.to }
 
-  var found = List<Night>()
-  for index, shift in shifts.spans {
-    invariant every night in found { index > 0 and night.span.to <= shifts.spans[index - 1].from }
-    invariant every done in shifts.spans[..index] {
-      if starts_day(rules, shifts.spans, done.from) {
-        any night in found { night.span.to == done.from }
-      }
-    }
-
-    var from = shift.from - rules.window_minutes
-    if index > 0 {
-      last_shift_ended = shifts.spans[index - 1].to
-      prove shifts.holds(last_shift_ended - 1)
-      if shift.from - last_shift_ended <= (rules.break_minutes else 0) { continue }
-      from = max(from, last_shift_ended)
-    }
-
-    span = Span { from, to: shift.from }
-    found.push(Night { span, longest_rest: work.longest_gap(span) })
-  }
-
-  found
+  rest_windows(rules, shifts).map(span => Night { span, longest_rest: work.longest_gap(span) })
 }
 
 // In a night without enough rest, work in these minutes leaves no time to make it up before the

@@ -17,7 +17,7 @@ pub type Tracker {
 pub fn Tracker.new(rules: Rules, shifts: Timeline, start: Minute) -> Tracker {
   Tracker {
     rules,
-    nights: nights(rules, shifts, Timeline.of([])).map(night => night.span),
+    nights: rest_windows(rules, shifts),
     rests: Rests { last_worked_until: start },
     back_at: start,
   }
