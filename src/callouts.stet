@@ -86,12 +86,13 @@ fn assess_nurse(agreement: Agreement, nurse: Nurse) -> NurseOutcome {
 
   work = if agreement.rest.phone_is_work { in_person.plus(on_phone) } else { in_person }
   recovery = rest.recover(agreement.rest, shifts, work, ordered_in)
+  mornings = rest.mornings(agreement.rest, shifts, work, recovery)
+  spec merged = rest.Workload.of(shifts, work, ordered_in)
+  spec given = workload_of(agreement, nurse)
+  proof rest.only_minutes_matter(agreement.rest, merged, given, recovery, mornings)
+
   at_work = shifts.minus(recovery.protected()).plus(ordered_in)
-
-  // A call just as an order ends takes the nurse from work, unless they go off shift then too.
-  no_minimum = at_work.plus(ordered_in.ends().minus(shifts.ends()))
-  groups = group_calls(agreement, nurse, no_minimum)
-
+  groups = group_calls(agreement, nurse, time_without_minimums(at_work, shifts, ordered_in))
   facts = pay.Facts {
     shifts,
     in_person,
@@ -102,45 +103,10 @@ fn assess_nurse(agreement: Agreement, nurse: Nurse) -> NurseOutcome {
     unrested: recovery.unrested,
   }
 
-  rates = pay.Rates {
-    callout: agreement.callout.rate,
-    phone: agreement.phone.rate,
-    higher: agreement.higher_rate,
-  }
-
+  rates = agreement.rates()
   time = pay.paid_time(rates, facts)
-
-  // All the paid time is in the calendar, which limits what it can come to.
-  prove every span in nurse.shifts + nurse.callout_spans() + nurse.phone + nurse.ordered_in {
-    calendar.from <= span.from and span.to <= calendar.to
-  }
-
-  proof minimums_fit_calendar(agreement, nurse, groups)
-  prove every minute: Minute {
-    if facts.in_person.holds(minute) or facts.callout_minimums.holds(minute) {
-      calendar.has(minute)
-    }
-  }
-
-  prove every minute: Minute {
-    if facts.on_phone.holds(minute) or facts.phone_minimums.holds(minute) { calendar.has(minute) }
-  }
-
-  proof timeline.fits_in(time.callout, calendar)
-  proof timeline.fits_in(time.phone, calendar)
-  proof timeline.fits_in(time.higher, calendar)
-  proof timeline.fits_in(time.lost_to_rest, calendar)
+  proof paid_time_fits_calendar(agreement, nurse, groups, time)
   owed = pay.price(nurse.hourly_wage, rates, time) else fail Problem.pay_too_large(nurse.name)
-
-  mornings = rest.mornings(agreement.rest, shifts, work, recovery)
-  spec merged = rest.Workload.of(shifts, work, ordered_in)
-  proof rest.only_minutes_matter(
-    agreement.rest,
-    merged,
-    workload_of(agreement, nurse),
-    recovery,
-    mornings,
-  )
 
   NurseOutcome {
     name: nurse.name,
@@ -150,6 +116,14 @@ fn assess_nurse(agreement: Agreement, nurse: Nurse) -> NurseOutcome {
     pay: owed,
     in_clinic: at_work.minus(on_callout),
   }
+}
+
+// A call that begins in one of these minutes takes the nurse from work, so it starts no minimum.
+fn time_without_minimums(at_work: Timeline, shifts: Timeline, ordered_in: Timeline) -> Timeline {
+  // Rule 14. A nurse who is called just as an order ends was never released, unless they go off
+  // shift then too.
+  never_released = ordered_in.ends().minus(shifts.ends())
+  at_work.plus(never_released)
 }
 
 fn group_calls(agreement: Agreement, nurse: Nurse, no_minimum: Timeline) -> List<calls.Group> {

@@ -14,7 +14,8 @@ pub data Call { kind: Kind, span: Span, minimum_minutes: Minutes }
 // Calls that share one minimum. The kind and the start are those of the call that opened it.
 pub data Group { kind: Kind, start: Minute, minimum_minutes: Minutes, calls: List<Call> }
 
-// This is none if the nurse was already at work, or if the first call's minimum is 0.
+// This is none if the first call's minimum is 0, or if that call took the nurse from work, as one
+// may that begins just as an order ends.
 pub fn Group.minimum(self) -> Span? {
   if @minimum_minutes == 0 { none } else { Span { from: @start, to: @start + @minimum_minutes } }
 }
@@ -42,8 +43,8 @@ fn Reaches.extend(edit self, kind: Kind, group: Size, until: Minute) {
   reach = Reach { group, until }
 }
 
-// The calls may overlap, and be in any order. One that begins in a minute of `no_minimum` starts
-// none.
+// The calls may overlap, and be in any order. `no_minimum` has the minutes in which a call would
+// take the nurse from work, whether they're still at it or an order has only just ended.
 pub fn group(calls: [Call], no_minimum: Timeline) -> List<Group> {
   claim minimums_are_apart(result)
   claim open_when_due(result, calls)
@@ -55,7 +56,7 @@ pub fn group(calls: [Call], no_minimum: Timeline) -> List<Group> {
     every earlier in 0..later { result[earlier].start <= result[later].start }
   }
 
-  // A group that began away from work has its whole minimum.
+  // A group has no minimum if it begins in a minute of `no_minimum`, and otherwise a whole one.
   claim every each in result {
     if no_minimum.holds(each.start) {
       each.minimum_minutes == 0

@@ -28,6 +28,23 @@ pub data Facts {
 // The minutes that are paid at each rate. Ordinary hours on shift aren't among them.
 pub data PaidTime { callout: Timeline, phone: Timeline, higher: Timeline, lost_to_rest: Timeline }
 
+// Whether this kind of work, with these minimums, earns its call rate in this minute.
+pub spec fn Facts.earns(self, worked: Timeline, minimums: Timeline, minute: Int) -> Bool {
+  is_lost = @required_rest.holds(minute) and not @unrested.holds(minute)
+  if @shifts.holds(minute) and not is_lost { return minimums.holds(minute) }
+  (minimums.holds(minute) or worked.holds(minute)) and not @unrested.holds(minute)
+}
+
+pub spec fn PaidTime.splits_call_time(self, rates: Rates, facts: Facts) -> Bool {
+  every minute: Minute {
+    earns_callout = facts.earns(facts.in_person, facts.callout_minimums, minute)
+    is_phone_best = facts.earns(facts.on_phone, facts.phone_minimums, minute)
+      and (not earns_callout or rates.phone > rates.callout)
+    @phone.holds(minute) == is_phone_best
+      and @callout.holds(minute) == (earns_callout and not is_phone_best)
+  }
+}
+
 // The higher rate replaces one thing: the wage during a shift, and the call rate outside one. So
 // where a minimum runs on into a shift, it's still paid in full.
 pub fn paid_time(rates: Rates, facts: Facts) -> PaidTime {
@@ -60,6 +77,9 @@ pub fn paid_time(rates: Rates, facts: Facts) -> PaidTime {
         facts.on_phone.holds(minute) or facts.phone_minimums.holds(minute)
       }
   }
+
+  // A minute that earns both call rates gets the better.
+  claim result.splits_call_time(rates, facts)
 
   // No minute is paid at both call rates.
   claim every minute: Minute {

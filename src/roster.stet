@@ -15,6 +15,10 @@ pub data Agreement is Json {
   higher_rate: pay.Rate,
 }
 
+pub fn Agreement.rates(self) -> pay.Rates {
+  pay.Rates { callout: @callout.rate, phone: @phone.rate, higher: @higher_rate }
+}
+
 // If it starts a minimum, that's `minimum_minutes` long, or the agreement's if it gives none.
 pub data Callout { span: Span, minimum_minutes: Minutes? = none }
 
