@@ -91,6 +91,9 @@ fn assess_nurse(agreement: Agreement, nurse: Nurse) -> NurseOutcome {
   spec given = workload_of(agreement, nurse)
   proof rest.only_minutes_matter(agreement.rest, merged, given, recovery, mornings)
 
+  // Without this, the proof of rule 7 takes a long search.
+  proof rest.mornings_follow_time_off(agreement.rest, nurse.shifts, mornings)
+
   at_work = shifts.minus(recovery.protected()).plus(ordered_in)
   groups = group_calls(agreement, nurse, time_without_minimums(at_work, shifts, ordered_in))
   facts = pay.Facts {

@@ -255,6 +255,8 @@ pub fn recover(rules: Rules, shifts: Timeline, work: Timeline, orders: Timeline)
 
   recovery = Recovery { required: Timeline.of(required), unrested: Timeline.of(unrested) }
   proof runs_follow_the_rules(rules, load, fatigue, required, unrested, recovery)
+
+  // The other two claims come from that one, whatever the loop does.
   proof protection_ends_with_whole_rests(rules, load, recovery)
   proof nobody_is_expected_tired(rules, load, recovery)
   recovery

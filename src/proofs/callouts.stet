@@ -47,10 +47,6 @@ proof fn paid_time_fits_calendar(
   claim fits_calendar(time.callout) and fits_calendar(time.phone)
   claim fits_calendar(time.higher) and fits_calendar(time.lost_to_rest)
 
-  prove every span in nurse.shifts + time_called_out(nurse) + nurse.phone + nurse.ordered_in {
-    calendar.from <= span.from and span.to <= calendar.to
-  }
-
   minimums_fit_calendar(agreement, nurse, groups)
   timeline.fits_in(time.callout, calendar)
   timeline.fits_in(time.phone, calendar)

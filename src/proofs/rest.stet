@@ -1,4 +1,4 @@
-// Lemmas on any recovery that follows the rules, minute by minute.
+// Lemmas on the rules of rest, minute by minute. None depends on how `recover` works.
 part of rest
 
 proof fn work_has_an_end(work: [Span], from: Int, to: Int) {
@@ -87,6 +87,36 @@ proof fn nobody_is_expected_tired(rules: Rules, load: Workload, recovery: Recove
     }
   } by {
     protection_has_an_end(recovery, day, expected)
+  }
+}
+
+// With no short gap, no shift can end in the `length` minutes before a day.
+proof fn day_follows_time_off(rules: Rules, shifts: [Span], day: Int, length: Int) {
+  require has_no_short_gap(rules, shifts), starts_day(rules, shifts, day)
+  require 1 <= length <= rules.minutes
+  decreases length
+  claim covers_none(shifts, day - length, day)
+
+  if length > 1 {
+    day_follows_time_off(rules, shifts, day, length - 1)
+    prove not is_short_gap(rules, shifts, day - length + 1, day)
+  }
+}
+
+// Rule 7, for all of a nurse's mornings.
+pub proof fn mornings_follow_time_off(rules: Rules, shifts: [Span], listed: [Morning]) {
+  require tells_breaks_from_nights(rules, shifts)
+  require every morning in listed { starts_day(rules, shifts, morning.shift_starts) }
+  claim rules.break_minutes is not none or every morning in listed {
+    covers_none(shifts, morning.shift_starts - rules.minutes, morning.shift_starts)
+  }
+
+  if rules.break_minutes is none {
+    prove every morning in listed {
+      covers_none(shifts, morning.shift_starts - rules.minutes, morning.shift_starts)
+    } by {
+      day_follows_time_off(rules, shifts, morning.shift_starts, rules.minutes)
+    }
   }
 }
 
