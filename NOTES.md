@@ -41,22 +41,17 @@ Calls
 - Phone advice that begins in a callout's minimum, or during or straight after a callout, starts no
   minimum.
 - A call that begins while the nurse is at work starts no minimum, and only earns the call rate
-  outside the shift. One that begins as the shift ends does start a minimum. So does one that wakes a
+  outside the shift. One that begins as the shift ends can start a minimum. So can one that wakes a
   nurse in hours lost to rest, and it's paid for as long as it lasts.
-- Time `ordered_in` has no minimum. Outside a shift, it's paid at the callout rate or the higher rate.
-- Spans may overlap and come in any order. A minute that could earn both call rates gets the better,
-  and counts as callout time if they're equal.
+- A minute that could earn both call rates gets the better, and counts as callout time if they're
+  equal.
 - With a minimum of 0, that kind of call is paid only as worked.
 
 Rest
-- Rest must fall in the agreement's window before the working day, and exactly the required rest is
-  enough. It's counted from the end of the last scheduled shift at the earliest.
+- Exactly the required rest is enough.
 - Shift hours lost to rest make up for the night before, and don't count again toward the next.
 - A short night with no calls is reported, and delays nothing.
 - A nurse who had their rest before an early callout isn't delayed by it.
-- Rest becomes required when a nurse who hasn't had it is released too late to have it before the
-  shift.
-- The return time that's reported is the end of the last rest, after any interruptions.
 - Orders that touch or overlap are one order, so only the first can begin a day.
 
 Pay
@@ -66,12 +61,10 @@ Pay
 - A minimum is paid in full, on top of wages or rest pay. So is phone advice in hours lost to rest,
   when `phone_is_work` is false.
 - The higher rate replaces the wage during a shift, and the call rate outside one.
-- The total leaves out wages for ordinary hours on shift.
 - Each of a nurse's four lines of pay is rounded once, with half a cent going to the nurse.
-- A wage has up to four decimal places, and a rate up to two.
 
 The clinic
-- A nurse on a callout doesn't staff the clinic, but one giving phone advice does.
+- A nurse who is giving phone advice still staffs the clinic.
 - The clinic may close again after it has opened.
 
 A plan for cover

@@ -1,58 +1,159 @@
 # Night Callouts and Recovery
 
-Prices nurses' overnight calls, works out how broken sleep delays the next shift, and says whether
-the clinic can still open, or whom to order in so that it can. It's a library, with a small command
-that drives it.
+At an Arctic nursing station, the same few nurses run the clinic by day and answer emergencies by
+night. This program is for the nurse in charge. It reads a roster of shifts and calls, and reports
+what each nurse is owed, when each can return after a broken night, and when the clinic will be
+short. It can also plan whom to order in so that the clinic opens. It's a library, with a small
+command that drives it.
+
+## An ordinary night
+
+Ann works from 08:30 to 17:00, and is called out from 02:00 to 03:00. This is the whole roster, which
+is in examples/one-callout.json:
+
+```json
+{
+  "time_zone": "America/Iqaluit",
+  "agreement": {
+    "callout": { "minimum_minutes": 240, "rate": 1.5 },
+    "phone": { "minimum_minutes": 30, "rate": 1 },
+    "rest": { "minutes": 480, "window_minutes": 660 },
+    "higher_rate": 2
+  },
+  "clinic": [
+    { "from": "2027-01-08 08:30", "to": "2027-01-08 17:00", "needs": 1, "opens_with": 1 }
+  ],
+  "nurses": [
+    {
+      "name": "Ann",
+      "hourly_wage": 60,
+      "shifts": [
+        { "from": "2027-01-07 08:30", "to": "2027-01-07 17:00" },
+        { "from": "2027-01-08 08:30", "to": "2027-01-08 17:00" }
+      ],
+      "callouts": [{ "from": "2027-01-08 02:00", "to": "2027-01-08 03:00" }]
+    }
+  ]
+}
+```
+
+Build the program and run it from the top of this project:
 
     stet build
-    tmp/main examples/night.json
+    tmp/main examples/one-callout.json
 
-That reads [this roster](examples/night.json) and prints [this report](examples/night.txt), which
-begins:
+It prints this report:
 
-    Clinic 2027-01-08 08:30 to 12:00: opens late, at 2027-01-08 09:30
-      closed 2027-01-08 08:30 to 09:30, with 0 of 2 nurses
-      short 2027-01-08 09:30 to 11:00, with 1 of 2 nurses
+```text
+Clinic 2027-01-08 08:30 to 17:00: opens late, at 2027-01-08 11:00
+  closed 2027-01-08 08:30 to 11:00, with 0 of 1 nurse
 
-With no file, it reads standard input. It exits with 1 for a mistake in the roster, 2 for a wrong
-argument or a file that can't be read, and 3 if the output was lost (141 for a closed pipe).
+Ann
+  Minimum for callout 2027-01-08 02:00 to 06:00
+    callout 2027-01-08 02:00 to 03:00
+  Shift 2027-01-07 08:30, longest rest 11h00: rested
+  Shift 2027-01-08 08:30, longest rest 5h30: protected until 2027-01-08 11:00
+  Lost to rest 2027-01-08 08:30 to 11:00
+  Callout pay  4h00  x 1.50  360.00
+  Rest pay     2h30  x 1.00  150.00
+  Total                      510.00
+```
 
-## The roster
+The report follows three rules of the nurses' agreement, whose numbers come from the roster.
 
-A span is `{ "from": "2027-01-08 01:00", "to": "2027-01-08 02:00" }`, on the station's clock. A rate
-is a multiple of the nurse's wage. Include the shift after each night, since rest is judged against
-it, and any earlier calls whose rest or minimum is still running.
+- A call is paid for at least its **minimum**. Ann was out for an hour, and is paid for four, at 1.5
+  times her wage. A second callout before 06:00 would share that minimum, and not start another.
+  Phone advice has a minimum and a rate of its own.
+- A nurse needs eight unbroken hours of rest in the eleven before a working day. Ann had only five and
+  a half, so she is owed a whole rest from her release at 03:00. That is her **required rest**, and she
+  is protected until it ends at 11:00. The shift hours that she loses are paid in full, and the clinic
+  can't count on her in them.
+- A nurse who works during required rest gets the **higher rate** until released, and the rest then
+  starts again. Ann didn't, so she has no such line. The return time in a report is the end of the
+  last rest, after any interruptions.
 
-| Field | Meaning |
-|-|-|
-| `time_zone` | The station's zone, such as `America/Iqaluit` |
-| `agreement.callout`, `.phone` | The `minimum_minutes` that such a call is paid for, and its `rate` |
-| `agreement.rest.minutes` | The unbroken rest that a nurse needs before a working day |
-| `agreement.rest.window_minutes` | Rest only counts within this long before the day begins |
-| `agreement.rest.break_minutes` | Shifts no further apart than this are one day. It must be less than `rest.minutes`. See below for when it's required |
-| `agreement.rest.phone_is_work` | If false, phone advice neither breaks rest nor earns the higher rate (default true) |
-| `agreement.higher_rate` | The rate for work before required rest is complete |
-| `clinic` | Spans of opening hours, each with how many nurses it `needs`, and the fewest it `opens_with` |
-| `nurses` | Each has a `name`, an `hourly_wage`, and spans for `shifts`, `callouts`, `phone`, `ordered_in` and `available` |
+The total leaves out wages for ordinary hours on shift. [examples/night.json](examples/night.json) is
+a busier night, with phone advice, a shared minimum and the higher rate, and
+[examples/night.txt](examples/night.txt) is its report.
 
-`ordered_in` is time that a nurse is told to work in the clinic despite their rest. It ends when
-they're released, and their rest then starts again. So for one who stays all day, end it with the shift.
-`available` is time off shift when they can be ordered in. By itself it earns nothing, and changes no
-report.
+With no file, the command reads standard input. It exits with 1 for a mistake in the roster, 2 for a
+wrong argument or a file that can't be read, and 3 if the output was lost (141 for a closed pipe).
 
-**An order can begin a day,** if it begins off shift, with none of that nurse's shifts or orders in the
-`rest.minutes` before it. Their rest is measured as it is before a shift. If it's too little, they get
-the higher rate from the order's start until they're released, and a whole rest is then required.
-Calls before the order earn no higher rate because of it. The report shows
-`Worked before rest was complete`, and no `Shift` line. **An order that comes sooner after a shift or
-another order isn't judged this way,** however little the nurse has slept.
+## Writing a roster
 
-An extra order can lower a nurse's pay, since rest is judged when their day begins. On a day off, Ann
-is called out from 06:00 to 07:00 and ordered in from 13:00 to 17:00, which gets the higher rate. If
-she's also ordered in from 08:30 to 09:00, her day begins then, rested, and her total falls from
+A span is `{ "from": "2027-01-08 01:00", "to": "2027-01-08 02:00" }`, on the station's clock. A nurse's
+spans may overlap, and needn't be sorted. A rate is a multiple of the nurse's wage. A wage has up to
+four decimal places, and a rate up to two.
+
+| Field | Meaning | May it be left out? |
+|-|-|-|
+| `time_zone` | The station's zone, such as `America/Iqaluit` | No |
+| `agreement.callout`, `.phone` | The `minimum_minutes` that such a call is paid for, and its `rate` | No |
+| `agreement.rest.minutes` | The unbroken rest that a nurse needs before a working day | No |
+| `agreement.rest.window_minutes` | Rest only counts within this long before the day begins, and after the last scheduled shift | No |
+| `agreement.rest.break_minutes` | Shifts no further apart than this are one day. It must be less than `rest.minutes` | Yes, unless a nurse has a [short gap](#split-shifts) |
+| `agreement.rest.phone_is_work` | If false, phone advice neither breaks rest nor earns the higher rate | Yes, and it's then true |
+| `agreement.higher_rate` | The rate for work before required rest is complete | No |
+| `clinic` | Spans of opening hours. Each must give how many nurses it `needs`, and the fewest it `opens_with` | Yes |
+| `nurses` | A list of nurses, each with the fields below | No |
+| `name`, `hourly_wage` | The nurse's name and ordinary wage | No |
+| `shifts` | Spans that the nurse is scheduled to work | No, but it may be `[]` |
+| `callouts` | Spans in which the nurse was called out in person | Yes |
+| A callout's `minimum_minutes` | [Its own minimum](#a-callout-with-its-own-minimum), in place of the agreement's | Yes |
+| `phone` | Spans in which the nurse gave phone advice | Yes |
+| `ordered_in` | Spans in which the nurse is [told to work](#ordering-a-nurse-in) in the clinic, rested or not | Yes |
+| `available` | Spans off shift in which a plan may order the nurse in. By itself this earns nothing, and changes no report | Yes |
+
+The program knows only what the roster tells it, so take care over these:
+
+- Include the shift before each night, as well as the one after. Rest is judged against the shift
+  after, and time that the roster leaves empty counts as rest. A nurse who is called out from 06:00 to
+  07:00 is shown as rested at 08:30 if you leave out her shift that ended at 23:00. Include any earlier
+  calls whose rest or minimum is still running, too.
+- Check the dates, since a wrong year gets no warning. If Ann's callout is typed as beginning in 2026,
+  it's paid for the whole year.
+- An extra callout can lower a night's pay, since a callout inside another's minimum starts none. A
+  callout from 20:50 to 22:00 with a six-hour minimum pays Ann 540.00. Add one at 20:00 with a one-hour
+  minimum, and the two together pay 180.00.
+
+The rest of this section is for less common rosters. [NOTES.md](NOTES.md) has the finer rules, and
+lists the other mistakes that are refused.
+
+### Split shifts
+
+A gap between a nurse's shifts that's shorter than `agreement.rest.minutes` could be lunch or a short
+night. So a roster that has one is refused, with or without calls, unless it gives `break_minutes`.
+Write 60 for an hour's lunch, or 0 if every gap is a night. `null` counts as left out. Shifts that
+touch or overlap leave no gap.
+
+Set it to the longest real break, since a wrong value gets no warning:
+
+- If it's too small, lunch is taken for a night. With 60, phone advice during a 75-minute lunch sends
+  the nurse home for the afternoon.
+- If it's too large, it can hide a sleepless night. With 360, a shift that ends at 02:30 and one that
+  begins at 08:30 are one day. The nurse is then expected at 08:30, even after a callout from 03:00 to
+  08:00.
+
+### Ordering a nurse in
+
+A span of `ordered_in`, or an order, ends when the nurse is released, and any required rest then
+starts again. So for one who stays all day, end it with the shift. An order has no minimum. Outside a
+shift, it's paid at the callout rate, unless it gets the higher rate.
+
+An order begins a nurse's day if it begins off shift, with none of their shifts or orders in the
+`rest.minutes` before it. Their rest is then measured as it is before a shift. If it's too little, they
+get the higher rate from the order's start until they're released, and a whole rest is then required.
+The report shows `Worked before rest was complete`, and no `Shift` line. An order that comes sooner
+after a shift or another order isn't judged this way, however little the nurse has slept.
+
+So an extra order can lower a nurse's pay, since rest is judged when their day begins. On a day off,
+Ann is called out from 06:00 to 07:00 and ordered in from 13:00 to 17:00, which gets the higher rate.
+If she's also ordered in from 08:30 to 09:00, her day begins then, rested, and her total falls from
 840.00 to 720.00.
 
-**A callout can have its own minimum,** such as six hours for a medevac:
+### A callout with its own minimum
+
+A callout can give its own minimum, such as six hours for a medevac:
 
 ```json
 { "from": "2027-01-07 22:00", "to": "2027-01-08 00:30", "minimum_minutes": 360 }
@@ -60,21 +161,11 @@ she's also ordered in from 08:30 to 09:00, her day begins then, rested, and her 
 
 That takes the place of the agreement's, and may be longer or shorter. It's a whole number, and with 0
 the report says `No minimum`. Left out or `null`, it's the agreement's. Only a callout can have one,
-and it never changes rest, staffing or whom a plan orders in.
+and it only counts if that callout starts a minimum. NOTES.md says which callouts do.
 
-It only counts if the callout starts a minimum, and [NOTES.md](NOTES.md) says which callouts do.
+### Busier hours in the clinic
 
-**No two nurses can have the same name.** Names match whatever their case, whitespace at either end, or
-how an accent was typed. Curly apostrophes (‘ and ’) match the straight one, and any run of whitespace
-inside a name matches one space. **Other look-alikes count as different nurses,** such as `O'Neil` and
-`O´Neil`. Names are printed as the roster gives them.
-
-**A short gap needs `break_minutes`.** A gap between a nurse's shifts that's shorter than
-`agreement.rest.minutes` could be lunch or a short night. So a roster that has one is refused, with or
-without calls, unless it gives `break_minutes`. Write 60 for an hour's lunch, or 0 if every gap is a
-night. `null` counts as left out. Shifts that touch or overlap leave no gap.
-
-**Clinic spans can't overlap,** since one nurse would be counted in both. They may touch, and be in
+Clinic spans can't overlap, since one nurse would be counted in both. They may touch, and be in
 any order. Write busier hours as a span of their own. This is a day from 08:30 to 17:00, with a
 vaccination clinic from 09:00 to 11:00 that needs a second nurse:
 
@@ -86,12 +177,17 @@ vaccination clinic from 09:00 to 11:00 that needs a second nurse:
 ]
 ```
 
-If calls leave no long enough rest in the window, the nurse is owed a whole rest from their release,
-and is protected until it ends. [NOTES.md](NOTES.md) has the finer rules.
+### Names
+
+No two nurses can have the same name. Names match whatever their case, whitespace at either end, or
+how an accent was typed. Curly apostrophes (‘ and ’) match the straight one, and any run of whitespace
+inside a name matches one space. Other look-alikes count as different nurses, such as `O'Neil` and
+`O´Neil`. Names are printed as the roster gives them.
 
 ## Whom to order in
 
-It's 07:00, both nurses were called out in the night, and the clinic can't open until 11:00:
+In [examples/morning.json](examples/morning.json), both nurses were called out in the night, and the
+clinic can't open until 11:00. At 07:00, the nurse in charge asks for a plan:
 
     tmp/main examples/morning.json --cover "2027-01-08 07:00"
 
@@ -125,12 +221,19 @@ there are too few, but nobody if the clinic would still be closed. It prefers, i
 3. The lower wage.
 4. The earlier place in the roster.
 
-**The plan follows these preferences, and doesn't seek the lowest cost.**
-
 `closed` and `short` add up the minutes that the report marks so, from the given time on, without and
 with the orders. The extra cost is the rise in the nurses' totals, less the ordinary wages for shift
 minutes that now get rest pay or the higher rate, since those were owed anyway. A saving has a minus
 sign.
+
+Read a plan before you follow it, since it has these limits:
+
+- It follows the preferences above, and doesn't seek the lowest cost.
+- It has no cap on hours, and keeps whoever is already in. If the clinic is open all weekend, it can
+  keep one nurse at work for 72 hours straight, with no warning, while another is rested and available.
+- Its orders can [lower a nurse's pay](#ordering-a-nurse-in), and it then shows that as a saving.
+- A wrong year after `--cover` gets no warning. A time after the clinic's last span gives `no orders`
+  and `closed 0h00`.
 
 ## The library
 
@@ -158,16 +261,21 @@ does, or with an `orders.UnknownNurse`.
 
 ## What's proved, and what's tested
 
-These are proved of every answer from `callouts.assess`, in terms of the roster that it was given. The
-exact statements start at `assess` and in [src/promises.stet](src/promises.stet).
+A rule that's proved holds for every roster, and one that's tested has only been tried on some. In
+short, the rules on minimums, pay, rest and staffing are proved. Reading the roster, writing the report
+and most of a plan are only tested. `stet prove` checks the proofs, and `stet test --scripts` runs the
+tests.
+
+### Proved of every assessment
+
+These hold for every answer from `callouts.assess`, in terms of the roster that it was given.
 
 - **Minimums.** No callout starts a minimum inside another callout's, and no phone call starts one
   inside any. A call starts a whole minimum, its own or else the agreement's, unless it takes the
   nurse from work, or comes under an earlier call or minimum as NOTES.md says. Callouts that begin
   together share the longest. No call is dropped or listed twice.
-- **A call that takes a nurse from work starts no minimum.** That's one whose first minute is ordered
-  in, or on shift and not protected, and one that begins just as an order ends, unless the nurse
-  goes off shift then too.
+- **Calls from work.** A call starts no minimum if it begins while the nurse is on shift and not
+  protected, or if it takes them from ordered work, as rule 14 in NOTES.md defines that.
 - **Call pay.** Every minute of a minimum, and of a call outside a shift or in required rest, is paid
   at the agreement's rate for that kind of call or a better one. Time ordered in is paid like a
   callout with no minimum. No other minute gets call pay, and none gets both the callout rate and
@@ -183,7 +291,7 @@ exact statements start at `assess` and in [src/promises.stet](src/promises.stet)
   for a whole rest, so lunch is never taken for a night.
 - **Rest pay.** Every scheduled minute in required rest is paid, at the whole wage or else at the
   higher rate. No other minute gets rest pay.
-- **The higher rate** starts when a nurse works during required rest, works on into a shift after
+- **The higher rate.** It starts when a nurse works during required rest, works on into a shift after
   too short a night, or begins a day with an order after one. It lasts until they're released. No
   other minute gets it.
 - **Amounts.** Each line of pay is its minutes at the nurse's wage and that line's rate, to the
@@ -202,17 +310,16 @@ In the rules on rest and the higher rate:
 
 - Calls and work mean callouts, time ordered in and, unless `phone_is_work` is false, phone advice.
 - A night is only judged if a shift in the roster follows it, or an order that begins a day.
-- Time that the roster leaves empty counts as rest. So include the shift before each night too, or a
-  tired nurse may be shown as rested.
+- Time that the roster leaves empty counts as rest.
 
-Three more rules compare a nurse's answers, and are proved in [src/comparisons.stet](src/comparisons.stet):
+Three more proved rules compare two answers for a nurse:
 
 - Callouts' own minimums don't change the nurse's rest, return times or minutes in the clinic.
-- The same callouts in any order give the same pay, on every line.
+- The same callouts give the same pay on every line, however they're listed.
 - Judging rest before an order changes no return time, nor which minutes on shift are protected. So
   it changes no head count.
 
-For `cover.plan`:
+### Proved or checked of every plan
 
 - **Checked on every call.** A plan never closes the clinic in a minute when it would have been open.
   It orders nobody in for a minute when the clinic stays closed, or would meet its aim without them.
@@ -225,19 +332,22 @@ For `cover.plan`:
   That it takes enough different nurses is only tested. So is making that list, with each nurse's
   rest and last order, and deciding when to pick again.
 
-The proofs stop at `assess` and `cover.plan`, and they take the reading of the spec that NOTES.md
-gives. These are only tested:
+### Only tested
 
-- That a plan has all the orders that it should, and none for a nurse who is spared or neither
-  scheduled nor available. So are its hours, its extra cost and its text.
-- That neither minimums nor judging rest before an order change whom a plan orders in.
-- Reading the JSON, times on the station's clock, the report's text, the reason given for a refusal,
-  and the exit codes. [A second example](examples/two-days.json) crosses a clock change.
-- That `assess` and `cover.plan` don't crash. Arithmetic and indexes that aren't proved safe are
-  checked at run time, so a slip there would stop the program, and not give a wrong amount.
-- That the calendar's limits, which the proofs take from the code, are the years 1 and 9998.
-- Which spellings count as the same name. The proofs take that from `roster.name_key`.
-- That a shortage is listed as one stretch when one nurse takes over from another.
+The proofs stop at `assess` and `cover.plan`, and they take the reading of the spec that this page
+and NOTES.md give. These are only tested:
+
+- A plan has all the orders that it should, and none for a nurse who is spared or neither scheduled
+  nor available. Its hours, its extra cost and its text are right.
+- Neither minimums nor judging rest before an order change whom a plan orders in.
+- The command reads the JSON and the times on the station's clock correctly, and gives the right
+  report, reason for a refusal and exit code. [One example](examples/two-days.json) crosses a clock
+  change.
+- `assess` and `cover.plan` don't crash. Arithmetic and indexes that aren't proved safe are checked at
+  run time, so a slip there would stop the program, and not give a wrong amount.
+- The calendar's limits, which the proofs take from the code, are the years 1 and 9998.
+- The right spellings count as the same name. The proofs take those from `roster.name_key`.
+- A shortage is listed as one stretch when one nurse takes over from another.
 
 The whole library is also compared with a minute-by-minute model on 3,000 rosters, with varied wages,
 rates and minimums. Every line of the report is compared with a second model on 200 long rosters, and
@@ -245,3 +355,17 @@ checked on ten years of nights for twenty nurses, which take under a second.
 
 Plans are compared with a third model on 5,000 rosters. Ten years of broken nights for twenty nurses
 are planned in a second or two, and entering those orders as printed gives the same report.
+
+### Where to find them
+
+- The exact claims are at the top of `assess` in [src/callouts.stet](src/callouts.stet) and of `plan`
+  in [src/cover.stet](src/cover.stet). Those that compare two answers are in
+  [src/comparisons.stet](src/comparisons.stet).
+- Their terms are defined in [src/promises.stet](src/promises.stet), which draws on
+  src/calls_promises.stet and src/rest_promises.stet, and in
+  [src/cover_checks.stet](src/cover_checks.stet). Those on head counts and amounts are in
+  src/clinic.stet and src/pay.stet.
+- The lemmas are in src/proofs/. They only help the prover, so you needn't read them to know what's
+  proved.
+- Each module's tests are beside it. The command's are in src/main.tests and src/command/, and the
+  scripts in test/ run the built program.

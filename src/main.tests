@@ -7,6 +7,9 @@ pub const example: [u8] = embed "../examples/night.json"
 pub const example_report: [u8] = embed "../examples/night.txt"
 pub const morning: [u8] = embed "../examples/morning.json"
 pub const morning_plan: [u8] = embed "../examples/morning.txt"
+const one_callout: [u8] = embed "../examples/one-callout.json"
+const one_callout_report: [u8] = embed "../examples/one-callout.txt"
+const readme: [u8] = embed "../README.md"
 const two_days: [u8] = embed "../examples/two-days.json"
 const two_days_report: [u8] = embed "../examples/two-days.txt"
 
@@ -42,6 +45,11 @@ test "the example, from a file or from standard input" with scenarios {
     expect run_command("in") == expected
     expect run_command(each("", "-"), input: text_of(example)) == expected
   })
+}
+
+test "the README shows a whole roster, and the report that it gives" with scenarios {
+  expect readme.contains(one_callout) and readme.contains(one_callout_report)
+  expect_output("", text_of(one_callout), text_of(one_callout_report).trim_end())
 }
 
 test "a clock change, a short turnaround, a split shift and calls with no minimum" with scenarios {
