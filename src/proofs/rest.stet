@@ -97,10 +97,7 @@ proof fn day_follows_time_off(rules: Rules, shifts: [Span], day: Int, length: In
   decreases length
   claim covers_none(shifts, day - length, day)
 
-  if length > 1 {
-    day_follows_time_off(rules, shifts, day, length - 1)
-    prove not is_short_gap(rules, shifts, day - length + 1, day)
-  }
+  if length > 1 { day_follows_time_off(rules, shifts, day, length - 1) }
 }
 
 // Rule 7, for all of a nurse's mornings.
